@@ -1,0 +1,73 @@
+// The veins of a leaf, as a tree of short, straight pieces whose root is the foot of the stalk.
+import ./geometry { Point }
+
+// The kinds of vein, from the coarsest to the finest. The stalk counts as a rib.
+pub type Rank = rib | branch | veinlet
+
+// A node's position in `Veins.nodes`.
+pub type NodeId = Size
+
+// The end of a piece of vein, which draws its sap from `parent`.
+pub data Node { at: Point, parent: NodeId, rank: Rank }
+
+// The foot of the stalk, which is its own parent.
+pub const stalk: NodeId = 0
+
+pub type Veins { pub readonly nodes: List<Node> }
+  claim @nodes.size > 0 and @nodes[stalk].parent == stalk
+  // A vein can only sprout from an older one, so there are no loops and no loose pieces.
+  claim every id in 1..@nodes.size { @nodes[id].parent < id }
+
+pub fn Veins.new(foot: Point) -> Veins {
+  Veins { nodes: [Node { at: foot, parent: stalk, rank: :rib }] }
+}
+
+pub fn Veins.sprout(edit self, node: Node) -> NodeId {
+  require node.parent < @nodes.size
+  claim result == old @nodes.size and identical(@nodes, old @nodes + [node])
+
+  @nodes.push(node)
+  @nodes.size - 1
+}
+
+// Whether following parents from `id` comes to the stalk within so many steps.
+spec fn Veins.leads_to_stalk(self, id: Int, steps: Int) -> Bool {
+  if id == stalk { return true }
+  steps > 0 and 0 <= id < @nodes.size and @leads_to_stalk(@nodes[id].parent, steps - 1)
+}
+
+pub proof fn every_vein_leads_to_the_stalk(veins: Veins, id: NodeId, steps: Int) {
+  require id < veins.nodes.size, id <= steps
+  claim veins.leads_to_stalk(id, steps)
+
+  if id != stalk {
+    every_vein_leads_to_the_stalk(veins, veins.nodes[id].parent, steps - 1)
+  }
+}
+
+// Returns each node's load: the count of pixels that it feeds, by itself or through the veins
+// beyond it. `feeders` has, for each pixel that's being fed, the node that it draws from.
+pub fn Veins.loads(self, feeders: [NodeId]) -> List<Size> {
+  require every feeder in feeders { feeder < @nodes.size }
+  claim result.size == @nodes.size
+  claim result[stalk] == feeders.size
+
+  // No vein carries more than the one that it draws from.
+  claim every id in 1..@nodes.size { result[id] <= result[@nodes[id].parent] }
+
+  var loads: List<Size> = List.filled(@nodes.size, 0)
+  for counted, feeder in feeders {
+    invariant loads.size == @nodes.size and loads.sum() == counted
+
+    loads[feeder] += 1
+  }
+
+  for id in reverse 1..@nodes.size {
+    invariant loads.size == @nodes.size and loads[..id].sum() == feeders.size
+    invariant every done in id..@nodes.size { loads[done] <= loads[@nodes[done].parent] }
+
+    loads[@nodes[id].parent] += loads[id]
+  }
+
+  loads
+}

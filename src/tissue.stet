@@ -1,0 +1,73 @@
+// How one pixel of the blade goes through the year.
+import ./calendar { Day, day_of }
+
+pub const max_remoteness = 1000
+
+// How far tissue lies from the working veins, on a scale where 0 is on a rib.
+pub type Remoteness = u16 where it <= max_remoteness
+
+// Tissue only ages in autumn. Each day then adds `base_pace` and its remoteness to its age.
+pub const autumn: Day = day_of(9, 1)
+const base_pace = 1500
+
+// The ages at which tissue changes, in the days that it takes on a rib.
+pub const turning_age = 40 * base_pace
+pub const dying_age = 80 * base_pace
+pub const falling_age = 111 * base_pace
+
+// Tissue that has fallen ages no further.
+type Age = u32 where it <= falling_age
+
+// From this day on, only the veins are left.
+const midwinter: Day = day_of(12, 21)
+
+// In the order that tissue goes through them.
+pub table Stage | is_alive: Bool {
+  green         | true
+  turning       | true
+  brown         | false
+  gone          | false
+}
+
+pub type Tissue { pub readonly remoteness: Remoteness, pub readonly age: Age = 0 }
+
+pub fn Tissue.new(remoteness: Remoteness) -> Tissue {
+  claim result.stage() == :green
+
+  Tissue { remoteness }
+}
+
+pub fn Tissue.stage(self) -> Stage {
+  if @age >= falling_age { return :gone }
+  if @age >= dying_age { return :brown }
+  if @age >= turning_age { :turning } else { :green }
+}
+
+// Returns what this tissue becomes between two days.
+pub fn Tissue.aged(self, from: Day, to: Day) -> Tissue {
+  require from <= to
+  claim Int(result.stage()) >= Int(@stage())
+  claim if not @stage().is_alive { not result.stage().is_alive }
+
+  autumn_days = max(to, autumn) - max(from, autumn)
+  age = @age + autumn_days * (base_pace + Int(@remoteness))
+  Tissue { ..self, age: u32(min(age, falling_age)) }
+}
+
+pub proof fn remote_tissue_turns_first(near: Remoteness, far: Remoteness, day: Day) {
+  require near < far
+  claim Int(Tissue(far).aged(0, day).stage()) >= Int(Tissue(near).aged(0, day).stage())
+  claim if day > autumn and Tissue(near).aged(0, day).stage() != :gone {
+    Tissue(far).aged(0, day).age > Tissue(near).aged(0, day).age
+  }
+}
+
+pub proof fn a_stop_on_the_way_changes_nothing(tissue: Tissue, from: Day, stop: Day, to: Day) {
+  require from <= stop <= to
+  claim tissue.aged(from, stop).aged(stop, to) == tissue.aged(from, to)
+}
+
+pub proof fn tissue_is_green_till_autumn_and_gone_by_midwinter(remoteness: Remoteness, day: Day) {
+  claim if day <= autumn { Tissue(remoteness).aged(0, day).stage() == :green }
+  claim if day >= midwinter { Tissue(remoteness).aged(0, day).stage() == :gone }
+}

@@ -1,0 +1,18 @@
+import ./calendar { Date }
+
+// The dates on which this tissue turns, browns and falls.
+fn schedule(tissue: Tissue) -> List<Text> {
+  var dates = List<Text>()
+  for day in 1..=365 {
+    if tissue.aged(0, day).stage() != tissue.aged(0, day - 1).stage() {
+      dates.push("{Date { day }}")
+    }
+  }
+
+  dates
+}
+
+test "the most remote tissue turns, browns and falls weeks before that on a rib" {
+  expect schedule(Tissue(max_remoteness)) == ["09-25", "10-19", "11-07"]
+  expect schedule(Tissue(0)) == ["10-11", "11-20", "12-21"]
+}

@@ -66,6 +66,9 @@ pub fn Bounds.padded(self, margin: F64) -> Bounds {
 
 pub fn Bounds.longer_side(self) -> F64 { (@high - @low).max_abs_component() }
 
+// Returns where a place is, once these bounds are moved to the origin and their longer side is 1.
+pub fn Bounds.fit(self, place: Point) -> Point { (place - @low).map(x => x / @longer_side()) }
+
 // Points on Bézier curves, where t goes from 0 to 1.
 pub fn quadratic(from: Point, control: Point, to: Point, t: F64) -> Point {
   from.mix(control, t).mix(control.mix(to, t), t)

@@ -28,6 +28,7 @@ test "a smooth curve mirrors only a curve of its own kind" {
 test "a mistake is reported with its place" {
   expect refusal("") == "1: expected M"
   expect refusal("M0 0 L5") == "8: expected a number"
+  expect refusal("M0 0 1e999 0") == "6: expected a number"
   expect refusal("M0 0 5 5 Z M1 1") == "12: expected only one shape"
   expect refusal("M0 0 5 5 M1 1") == "11: expected only one shape"
   expect refusal("M0 0 A5 5 0 0 0 9 9").starts_with("7: expected one of the commands")

@@ -1,0 +1,61 @@
+// The designer's outline, with a stalk added, laid out on a page whose longer side is 1.
+import ./geometry { Bounds, Point, Segment, encloses, heading, sides }
+
+// As fractions of the longer side of the blade, and of the whole leaf.
+const stalk_length = 0.2
+const page_margin = 0.04
+
+const stalk_headings = 120
+
+pub type Outline {
+  pub readonly edge: List<Segment>,
+  pub readonly base: Point,  // where the stalk joins the blade
+  pub readonly foot: Point,  // the stalk's other end
+  pub readonly page: Point,  // the page's width and height
+}
+
+pub table BadOutline | message: LogLine {
+  no_area            | "it encloses no area"
+  too_large          | "its numbers are too large"
+}
+
+// The stalk joins at the first corner.
+pub fn Outline.new(corners: [Point]) -> Outline {
+  if corners.size < 3 { fail BadOutline.no_area }
+  drawn = Bounds.around(corners)
+  if not (corners.all(corner => corner.is_finite()) and drawn.longer_side().is_finite()) {
+    fail BadOutline.too_large
+  }
+
+  blade = corners.map(corner => drawn.fit(corner))
+  if drawn.longer_side() == 0 or is_flat(blade) { fail BadOutline.no_area }
+
+  foot = place_foot(blade)
+  page = Bounds.around(blade + [foot])
+  padded = page.padded(page_margin * page.longer_side())
+  Outline {
+    edge: sides(blade.map(corner => padded.fit(corner))),
+    base: padded.fit(blade[0]),
+    foot: padded.fit(foot),
+    page: padded.fit(padded.high),
+  }
+}
+
+// Whether the corners are all on one line, but for rounding.
+fn is_flat(blade: [Point]) -> Bool {
+  sides(blade).all(side => (side.from - blade[0]).cross(side.to - blade[0]).abs() < 1e-12)
+}
+
+// The stalk points whichever way takes it farthest from the blade.
+fn place_foot(blade: [Point]) -> Point {
+  edge = sides(blade)
+  choices = List.filled_by(stalk_headings, i => {
+    blade[0] + heading(F64(i) / F64(stalk_headings)) * stalk_length
+  })
+
+  choices.min_by(foot => (encloses(edge, foot), crowding(edge, foot))) else panic("no headings")
+}
+
+fn crowding(edge: [Segment], place: Point) -> F64 {
+  edge.map(side => side.length() / (side.distance_to(place) + 0.01)).sum()
+}

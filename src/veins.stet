@@ -1,5 +1,5 @@
 // The veins of a leaf, as a tree of short, straight pieces whose root is the foot of the stalk.
-import ./geometry { Point }
+import ./geometry { Point, Segment }
 
 // The kinds of vein, from the coarsest to the finest. The stalk counts as a rib.
 pub type Rank = rib | branch | veinlet
@@ -28,6 +28,11 @@ pub fn Veins.sprout(edit self, node: Node) -> NodeId {
 
   @nodes.push(node)
   @nodes.size - 1
+}
+
+// The piece of vein from a node's parent to the node.
+pub fn Veins.piece(self, id: NodeId) -> Segment {
+  Segment { from: @nodes[@nodes[id].parent].at, to: @nodes[id].at }
 }
 
 // Whether following parents from `id` comes to the stalk within so many steps.

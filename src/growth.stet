@@ -1,0 +1,228 @@
+// Grows a leaf's veins. Each new vein goes to the tissue that's then farthest from any, so the ribs
+// come first, then their branches, and then ever finer veins between them.
+import ./distances { Distances, Source, straight }
+import ./geometry { Point, Segment, cubic, distance, quadratic }
+import ./grid { Cell, Grid, whole_part }
+import ./outline { Outline }
+import ./veins { Node, NodeId, Rank, Veins, stalk }
+
+// About how many holes of the lace fit along the page.
+pub type Fineness = Int where 8 <= it <= 400
+
+// Veins grow on a grid of their own, so that they're the same whatever the size of the picture.
+const cells_per_hole = 10
+const cells_per_piece = 2.5
+
+// A curve's bend is how far its control point is to one side, as a fraction of its span.
+const rib_bends: List<F64> = [0, 0.05, -0.05, 0.1, -0.1, 0.2, -0.2, 0.3, -0.3, 0.45, -0.45]
+const branch_bend = 0.09
+
+// A branch meets the edge squarely if it can, but in a sharp tooth it has to settle for less.
+const edge_slopes: List<F64> = [0.4, 0.15, 0]
+
+table Pass       | rank: Rank {
+  ribs           | :rib
+  branches       | :branch
+  inner_branches | :branch
+  veinlets       | :veinlet
+}
+
+type Grower {
+  grid: Grid,
+  blade: List<Bool>,
+  veins: Veins,
+  to_vein: Distances,  // labeled with the nearest node
+  to_edge: Distances,
+}
+
+// A way that a new vein could take. Its points don't include the node that it starts from.
+data Course { start: NodeId, points: List<Point> }
+
+pub fn grow(outline: Outline, fineness: Fineness) -> Veins {
+  grid = Grid(outline, fineness * cells_per_hole)
+  blade = grid.blade(outline)
+  edge = outline.edge.flat_map(side => grid.cells_along(side))
+  tissue = List.filled_by(grid.size(), cell => cell).filter(cell => blade[cell])
+  var grower = Grower {
+    grid,
+    blade,
+    veins: Veins(outline.foot),
+    to_vein: Distances(grid, blade, []),
+    to_edge: Distances(grid, blade, edge.map(cell => Source { cell, label: 0 })),
+  }
+
+  grower.grow_stalk(outline.foot, outline.base)
+  grower.serve(:ribs, edge)
+  grower.serve(:branches, edge)
+  grower.serve(:inner_branches, tissue)
+  grower.serve(:veinlets, tissue)
+  grower.veins
+}
+
+// The stalk has a slight bow, and straightens as it meets the blade.
+fn Grower.grow_stalk(edit self, foot: Point, base: Point) {
+  bow = foot.mix(base, 0.3) + (base - foot).perpendicular() * 0.12
+  points = @sample(foot, base, t => cubic(foot, bow, foot.mix(base, 0.7), base, t))
+  _ = @lay(Course { start: stalk, points }, :rib)
+}
+
+// Grows a vein to the neediest of these cells, again and again, until they're all served.
+fn Grower.serve(edit self, pass: Pass, cells: [Cell]) {
+  // A cell's need only ever falls, so it can wait under its old one, and be moved when that's
+  // reached.
+  var by_need = List<List<Cell>>()
+  for cell in cells {
+    need = @need(cell)
+    by_need.grow_to(need + 1, [])
+    by_need[need].push(cell)
+  }
+
+  while by_need.pop() is some(neediest) and by_need.size > @tolerance(pass) {
+    for cell in neediest {
+      need = @need(cell)
+      if need < by_need.size { by_need[need].push(cell) } else { @grow_toward(pass, cell) }
+    }
+  }
+}
+
+fn Grower.need(self, cell: Cell) -> Int { @vein_distance(cell) }
+
+// The greatest need that a pass leaves unserved.
+fn Grower.tolerance(self, pass: Pass) -> Int {
+  cells = match pass {
+    :ribs => 0.27 * @grid.scale
+    :branches => 0.04 * @grid.scale
+    :inner_branches => 0.046 * @grid.scale
+    :veinlets => 4.4
+  }
+
+  whole_part(cells * F64(straight))
+}
+
+fn Grower.grow_toward(edit self, pass: Pass, target: Cell) {
+  course = match pass {
+    :ribs | :branches | :inner_branches => @sweep_to(target, pass.rank)
+    :veinlets => none
+  }
+
+  _ = @lay(course else @trail_to(target), pass.rank)
+}
+
+// Finds a smooth curve to the target, from the place where it's cheapest to fork.
+fn Grower.sweep_to(self, target: Cell, rank: Rank) -> Course? {
+  to = @grid.center(target)
+  forks = @forks_by_cost(to, rank)
+  for edge_slope in edge_slopes {
+    for start in forks {
+      parent = @veins.piece(start)
+      curve = if rank is :rib {
+        @rib_curve(parent.to, to)
+      } else {
+        @branch_curve(parent, to, edge_slope)
+      }
+
+      if curve is some(points) { return Course { start, points } }
+    }
+  }
+
+  none
+}
+
+// A rib keeps to the middle of its lobe, as far as it can without bending much.
+fn Grower.rib_curve(self, from: Point, to: Point) -> List<Point>? {
+  clear = rib_bends.filter(bend => @is_clear(@arc(from, to, bend), edge_slope: 0))
+  best = try clear.max_by(bend => @room(@arc(from, to, bend)) / (1 + 7 * bend * bend))
+  @arc(from, to, best)
+}
+
+// A branch curves the way that its parent is going, if there's room.
+fn Grower.branch_curve(self, parent: Segment, to: Point, edge_slope: F64) -> List<Point>? {
+  side = (parent.to - parent.from).cross(to - parent.to)
+  for bend in [branch_bend, -branch_bend] {
+    points = @arc(parent.to, to, if side > 0 { bend } else { -bend })
+    if @is_clear(points, edge_slope) { return points }
+  }
+
+  none
+}
+
+fn Grower.arc(self, from: Point, to: Point, bend: F64) -> List<Point> {
+  control = from.mix(to, 0.5) + (to - from).perpendicular() * bend
+  @sample(from, to, t => quadratic(from, control, to, t))
+}
+
+// Sorts the nodes by the cost of sending sap from the stalk, through that node and straight on to a
+// place. The cheaper it is to stay in a vein, the wider the angle at which a new one leaves it.
+fn Grower.forks_by_cost(self, to: Point, rank: Rank) -> List<NodeId> {
+  nodes = @veins.nodes
+  var costs: List<F64> = [0]
+  for node in nodes[1..] {
+    toll = if node.rank == rank { 0.97 } else { 0.68 }
+    costs.push(costs[node.parent] + toll * distance(nodes[node.parent].at, node.at))
+  }
+
+  ids: List<NodeId> = List.filled_by(nodes.size, id => id)
+  ids
+    .filter(id => @blade_cell(nodes[id].at) is not none)
+    .sorted_by(id => costs[id] + distance(nodes[id].at, to))
+}
+
+// Whether a curve stays in the blade, draws away from other veins, and doesn't graze the edge.
+fn Grower.is_clear(self, points: [Point], edge_slope: F64) -> Bool {
+  for index, place in points {
+    cell = @blade_cell(place) else return false
+    from_either_end = min(index, points.size - 1 - index)
+    if @vein_distance(cell) < @clearance(index, 0.25) { return false }
+    if @edge_distance(cell) < @clearance(from_either_end, edge_slope) { return false }
+  }
+
+  true
+}
+
+// The gap that a curve has to have opened, so many pieces after leaving something at this slope.
+fn Grower.clearance(self, pieces: Int, slope: F64) -> Int {
+  whole_part(min(F64(pieces) * cells_per_piece * slope, 0.016 * @grid.scale)) * straight
+}
+
+// A clear curve's mean distance from the edge.
+fn Grower.room(self, points: [Point]) -> F64 {
+  F64(points.sum(place => @edge_distance(@grid.cell_at(place)))) / F64(points.size)
+}
+
+// The shortest way from any vein to the target. There's always one, however the blade winds.
+fn Grower.trail_to(self, target: Cell) -> Course {
+  trail = @to_vein.trail_to(target)
+  start = @to_vein.nearest(trail[0]) else panic("a trail starts on a vein")
+  Course { start, points: trail.map(cell => @grid.center(cell)) }
+}
+
+// Cuts a curve into short pieces, and returns their ends.
+fn Grower.sample(self, from: Point, to: Point, curve: fn(F64) -> Point) -> List<Point> {
+  joints = whole_part(distance(from, to) * @grid.scale / cells_per_piece)
+  List.filled_by(joints, i => curve(F64(i + 1) / F64(joints + 1))) + [to]
+}
+
+// Adds a vein along the course, and returns its tip.
+fn Grower.lay(edit self, course: Course, rank: Rank) -> NodeId {
+  var tip = course.start, sources = List<Source>()
+  for at in course.points {
+    tip = @veins.sprout(Node { at, parent: tip, rank })
+    for cell in @grid.cells_along(@veins.piece(tip)) { sources.push(Source { cell, label: tip }) }
+  }
+
+  @to_vein.add(@blade, sources)
+  tip
+}
+
+fn Grower.blade_cell(self, place: Point) -> Cell? {
+  cell = try @grid.find_cell(place)
+  if @blade[cell] { cell } else { none }
+}
+
+fn Grower.vein_distance(self, cell: Cell) -> Int {
+  @to_vein.at(cell) else panic("the blade is in one piece with the stalk")
+}
+
+fn Grower.edge_distance(self, cell: Cell) -> Int {
+  @to_edge.at(cell) else panic("the blade is in one piece with its edge")
+}

@@ -1,0 +1,42 @@
+import ./geometry { encloses }
+import ./shapes { Shape, scribble }
+
+// Goes by the outline and the veins' own geometry, and not by the distances that they grew from.
+fn expect_well_grown(outline: Outline, fineness: Fineness) {
+  veins = grow(outline, fineness)
+  grid = Grid(outline, fineness * cells_per_hole)
+  base = veins.nodes.find_where(node => node.at == outline.base) else panic("no stalk")
+  for id in base + 1..veins.nodes.size {
+    piece = veins.piece(id)
+    expect piece.length() * grid.scale < 6
+    expect encloses(outline.edge, piece.to)
+      or outline.edge.any(side => side.distance_to(piece.to) * grid.scale < 1.5)
+  }
+
+  for cell, is_blade in grid.blade(outline) {
+    center = grid.center(cell)
+    expect not is_blade or veins.nodes.any(node => distance(node.at, center) * grid.scale < 7)
+  }
+}
+
+fn rib_tips(veins: Veins) -> List<Point> {
+  ribs = veins.nodes.filter(node => node.rank is :rib)
+  ribs.filter(tip => not ribs.any(node => veins.nodes[node.parent] == tip)).map(tip => tip.at)
+}
+
+test "veins are unbroken, stay in the blade and serve all of it" {
+  expect_well_grown(each(Shape.all).outline(), each(8, 20))
+}
+
+test "they do so in any scribble" (corners: List<(i8, i8)>) {
+  expect_well_grown(scribble(corners) else return, 8)
+}
+
+test "a plain leaf has one rib, which runs to its tip" {
+  [tip] = rib_tips(grow(Shape.oval.outline(), 20)) else panic("expected one rib")
+  expect tip.y < 0.05
+}
+
+test "a lobed leaf has a rib in each lobe" {
+  expect rib_tips(grow(Shape.star.outline(), 20)).size == 5
+}

@@ -1,7 +1,8 @@
 // Grows a leaf's veins. Each new vein goes to the tissue that's then farthest from any, so the ribs
 // come first, then their branches, and then ever finer veins between them.
+import random
 import ./distances { Distances, Source, straight }
-import ./geometry { Point, Segment, cubic, distance, quadratic }
+import ./geometry { Point, Segment, cubic, distance, heading, quadratic }
 import ./grid { Cell, Grid, whole_part }
 import ./outline { Outline }
 import ./veins { Node, NodeId, Rank, Veins, stalk }
@@ -20,10 +21,13 @@ const branch_bend = 0.09
 // A branch meets the edge squarely if it can, but in a sharp tooth it has to settle for less.
 const edge_slopes: List<F64> = [0.4, 0.15, 0]
 
+const rays_per_gap = 24
+
 table Pass       | rank: Rank {
   ribs           | :rib
   branches       | :branch
   inner_branches | :branch
+  lace           | :thread
   veinlets       | :veinlet
 }
 
@@ -33,10 +37,14 @@ type Grower {
   veins: Veins,
   to_vein: Distances,  // labeled with the nearest node
   to_edge: Distances,
+  rng: random.Rng,
 }
 
 // A way that a new vein could take. Its points don't include the node that it starts from.
 data Course { start: NodeId, points: List<Point> }
+
+// Where a straight line from the middle of a gap ends: on a node, or else at the edge of the blade.
+data Ray { heading: Point, length: F64, node: NodeId? }
 
 pub fn grow(outline: Outline, fineness: Fineness) -> Veins {
   grid = Grid(outline, fineness * cells_per_hole)
@@ -49,12 +57,14 @@ pub fn grow(outline: Outline, fineness: Fineness) -> Veins {
     veins: Veins(outline.foot),
     to_vein: Distances(grid, blade, []),
     to_edge: Distances(grid, blade, edge.map(cell => Source { cell, label: 0 })),
+    rng: random.new(1),  // The seed is fixed, so that a design always gives the same leaf.
   }
 
   grower.grow_stalk(outline.foot, outline.base)
   grower.serve(:ribs, edge)
   grower.serve(:branches, edge)
   grower.serve(:inner_branches, tissue)
+  grower.serve(:lace, tissue)
   grower.serve(:veinlets, tissue)
   grower.veins
 }
@@ -72,20 +82,23 @@ fn Grower.serve(edit self, pass: Pass, cells: [Cell]) {
   // reached.
   var by_need = List<List<Cell>>()
   for cell in cells {
-    need = @need(cell)
+    need = @need(pass, cell)
     by_need.grow_to(need + 1, [])
     by_need[need].push(cell)
   }
 
   while by_need.pop() is some(neediest) and by_need.size > @tolerance(pass) {
     for cell in neediest {
-      need = @need(cell)
+      need = @need(pass, cell)
       if need < by_need.size { by_need[need].push(cell) } else { @grow_toward(pass, cell) }
     }
   }
 }
 
-fn Grower.need(self, cell: Cell) -> Int { @vein_distance(cell) }
+// Lace starts from the middle of each gap, which the edge bounds as a vein does.
+fn Grower.need(self, pass: Pass, cell: Cell) -> Int {
+  if pass is :lace { min(@vein_distance(cell), @edge_distance(cell)) } else { @vein_distance(cell) }
+}
 
 // The greatest need that a pass leaves unserved.
 fn Grower.tolerance(self, pass: Pass) -> Int {
@@ -93,7 +106,8 @@ fn Grower.tolerance(self, pass: Pass) -> Int {
     :ribs => 0.27 * @grid.scale
     :branches => 0.04 * @grid.scale
     :inner_branches => 0.046 * @grid.scale
-    :veinlets => 4.4
+    :lace => 4.8
+    :veinlets => 4.2
   }
 
   whole_part(cells * F64(straight))
@@ -102,6 +116,7 @@ fn Grower.tolerance(self, pass: Pass) -> Int {
 fn Grower.grow_toward(edit self, pass: Pass, target: Cell) {
   course = match pass {
     :ribs | :branches | :inner_branches => @sweep_to(target, pass.rank)
+    :lace => return @weave(target)
     :veinlets => none
   }
 
@@ -189,11 +204,68 @@ fn Grower.room(self, points: [Point]) -> F64 {
   F64(points.sum(place => @edge_distance(@grid.cell_at(place)))) / F64(points.size)
 }
 
+// Divides a gap with two or three threads that meet in its middle. Their tips only touch, so the
+// lace has closed holes while the veins are still a tree.
+fn Grower.weave(edit self, target: Cell) {
+  middle = @grid.center(target)
+  twist = @rng.float()
+  rays =
+    List.filled_by(rays_per_gap, i => @cast(middle, heading(twist + F64(i) / F64(rays_per_gap))))
+  spokes = choose_spokes(rays)
+  var tips = List<NodeId>()
+  for node in spokes.filter_map(spoke => spoke.node) {
+    tips.push(@lay(@wander(node, middle), :thread))
+  }
+
+  // No vein may be in sight, around a corner of the blade.
+  hub = tips.first() else @lay(@trail_to(target), :thread)
+  for spoke in spokes.filter(spoke => spoke.node is none) {
+    _ = @lay(@wander(hub, middle + spoke.heading * spoke.length), :thread)
+  }
+}
+
+fn Grower.cast(self, from: Point, direction: Point) -> Ray {
+  stride = 0.7 / @grid.scale
+  var length = 0.0
+  while @blade_cell(from + direction * (length + stride)) is some(cell) {
+    length += stride
+    if @vein_distance(cell) <= straight {
+      return Ray { heading: direction, length, node: @nearest_node(cell) }
+    }
+  }
+
+  Ray { heading: direction, length, node: none }
+}
+
+// Picks the shortest ray that ends on a vein, and then short ones that point well away from the
+// others.
+fn choose_spokes(rays: [Ray]) -> List<Ray> {
+  shortest_first = rays.sorted_by(ray => ray.length)
+  first = shortest_first.first_where(ray => ray.node is not none) else return []
+  var spokes: List<Ray> = [first]
+  for ray in shortest_first {
+    is_apart = spokes.all(spoke => spoke.heading.dot(ray.heading) < -0.2)
+    if is_apart and ray.length < 1.7 * first.length { spokes.push(ray) }
+  }
+
+  spokes
+}
+
+// A slightly crooked way from a node to a place that's in sight of it.
+fn Grower.wander(edit self, start: NodeId, to: Point) -> Course {
+  from = @veins.nodes[start].at
+  aside = (to - from).perpendicular() * 0.45
+  first = from.mix(to, 0.33) + aside * (@rng.float() - 0.5)
+  second = from.mix(to, 0.67) + aside * (@rng.float() - 0.5)
+  crooked = @sample(from, to, t => cubic(from, first, second, to, t))
+  stays_in_blade = crooked.all(place => @blade_cell(place) is not none)
+  Course { start, points: if stays_in_blade { crooked } else { @arc(from, to, 0) } }
+}
+
 // The shortest way from any vein to the target. There's always one, however the blade winds.
 fn Grower.trail_to(self, target: Cell) -> Course {
   trail = @to_vein.trail_to(target)
-  start = @to_vein.nearest(trail[0]) else panic("a trail starts on a vein")
-  Course { start, points: trail.map(cell => @grid.center(cell)) }
+  Course { start: @nearest_node(trail[0]), points: trail.map(cell => @grid.center(cell)) }
 }
 
 // Cuts a curve into short pieces, and returns their ends.
@@ -221,6 +293,10 @@ fn Grower.blade_cell(self, place: Point) -> Cell? {
 
 fn Grower.vein_distance(self, cell: Cell) -> Int {
   @to_vein.at(cell) else panic("the blade is in one piece with the stalk")
+}
+
+fn Grower.nearest_node(self, cell: Cell) -> NodeId {
+  @to_vein.nearest(cell) else panic("the blade is in one piece with the stalk")
 }
 
 fn Grower.edge_distance(self, cell: Cell) -> Int {

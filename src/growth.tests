@@ -40,3 +40,24 @@ test "a plain leaf has one rib, which runs to its tip" {
 test "a lobed leaf has a rib in each lobe" {
   expect rib_tips(grow(Shape.star.outline(), 20)).size == 5
 }
+
+test "the threads close the lace's holes, so there's no long way between the veins" {
+  outline = Shape.oval.outline()
+  veins = grow(outline, 30)
+  grid = Grid(outline, 600)
+  var is_open = grid.blade(outline)
+  for wall in outline.edge + List.filled_by(veins.nodes.size, id => veins.piece(id)) {
+    // A wall is two cells thick, or a diagonal step could slip through it.
+    for cell in grid.cells_along(wall) {
+      is_open[cell] = false
+      is_open[cell + 1] = false
+    }
+  }
+
+  for start in 0..grid.size() by 4999 {
+    hole = Distances(grid, is_open, [Source { cell: start, label: 0 }])
+    for cell in 0..grid.size() {
+      if hole.at(cell) is some(length) { expect length < 100 * straight }
+    }
+  }
+}

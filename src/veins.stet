@@ -2,7 +2,7 @@
 import ./geometry { Point, Segment }
 
 // The kinds of vein, from the coarsest to the finest. The stalk counts as a rib.
-pub type Rank = rib | branch | veinlet
+pub type Rank = rib | branch | thread | veinlet
 
 // A node's position in `Veins.nodes`.
 pub type NodeId = Size

@@ -15,12 +15,14 @@ pub data Segment { from: Point, to: Point }
 
 pub fn Segment.length(self) -> F64 { distance(@from, @to) }
 
-pub fn Segment.distance_to(self, place: Point) -> F64 {
+pub fn Segment.nearest_to(self, place: Point) -> Point {
   span = @to - @from
-  if span.length_squared() == 0 { return distance(@from, place) }
+  if span.length_squared() == 0 { return @from }
   along = (place - @from).dot(span) / span.length_squared()
-  distance(@from.mix(@to, along.clamp(0, 1)), place)
+  @from.mix(@to, along.clamp(0, 1))
 }
+
+pub fn Segment.distance_to(self, place: Point) -> F64 { distance(@nearest_to(place), place) }
 
 // The sides of the closed shape that has these corners.
 pub fn sides(corners: [Point]) -> List<Segment> {

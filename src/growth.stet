@@ -2,7 +2,7 @@
 // come first, then their branches, and then ever finer veins between them.
 import random
 import ./distances { Distances, Source, straight }
-import ./geometry { Point, Segment, cubic, distance, heading, quadratic }
+import ./geometry { Point, Segment, cubic, distance, encloses, heading, quadratic }
 import ./grid { Cell, Grid, whole_part }
 import ./outline { Outline }
 import ./veins { Node, NodeId, Rank, Veins, stalk }
@@ -32,6 +32,7 @@ table Pass       | rank: Rank {
 }
 
 type Grower {
+  edge: List<Segment>,
   grid: Grid,
   blade: List<Bool>,
   veins: Veins,
@@ -52,6 +53,7 @@ pub fn grow(outline: Outline, fineness: Fineness) -> Veins {
   edge = outline.edge.flat_map(side => grid.cells_along(side))
   tissue = List.filled_by(grid.size(), cell => cell).filter(cell => blade[cell])
   var grower = Grower {
+    edge: outline.edge,
     grid,
     blade,
     veins: Veins(outline.foot),
@@ -72,8 +74,12 @@ pub fn grow(outline: Outline, fineness: Fineness) -> Veins {
 // The stalk has a slight bow, and straightens as it meets the blade.
 fn Grower.grow_stalk(edit self, foot: Point, base: Point) {
   bow = foot.mix(base, 0.3) + (base - foot).perpendicular() * 0.12
-  points = @sample(foot, base, t => cubic(foot, bow, foot.mix(base, 0.7), base, t))
-  _ = @lay(Course { start: stalk, points }, :rib)
+  var tip = stalk
+  for at in @sample(foot, base, t => cubic(foot, bow, foot.mix(base, 0.7), base, t)) {
+    tip = @veins.sprout(Node { at, parent: tip, rank: :rib })
+  }
+
+  @to_vein.add(@blade, [Source { cell: @grid.cell_at(base), label: tip }])
 }
 
 // Grows a vein to the neediest of these cells, again and again, until they're all served.
@@ -277,13 +283,22 @@ fn Grower.sample(self, from: Point, to: Point, curve: fn(F64) -> Point) -> List<
 // Adds a vein along the course, and returns its tip.
 fn Grower.lay(edit self, course: Course, rank: Rank) -> NodeId {
   var tip = course.start, sources = List<Source>()
-  for at in course.points {
-    tip = @veins.sprout(Node { at, parent: tip, rank })
+  for place in course.points {
+    tip = @veins.sprout(Node { at: @trim(place), parent: tip, rank })
+    sources.push(Source { cell: @grid.cell_at(place), label: tip })
     for cell in @grid.cells_along(@veins.piece(tip)) { sources.push(Source { cell, label: tip }) }
   }
 
   @to_vein.add(@blade, sources)
   tip
+}
+
+// Part of a cell on the edge is outside the outline. This keeps a vein from poking out there.
+fn Grower.trim(self, place: Point) -> Point {
+  is_inner_cell = @to_edge.at(@grid.cell_at(place)) is some(length) and length > 0
+  if is_inner_cell or encloses(@edge, place) { return place }
+  nearest = @edge.min_by(side => side.distance_to(place)) else panic("an outline has sides")
+  nearest.nearest_to(place)
 }
 
 fn Grower.blade_cell(self, place: Point) -> Cell? {

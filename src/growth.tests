@@ -10,7 +10,7 @@ fn expect_well_grown(outline: Outline, fineness: Fineness) {
     piece = veins.piece(id)
     expect piece.length() * grid.scale < 6
     expect encloses(outline.edge, piece.to)
-      or outline.edge.any(side => side.distance_to(piece.to) * grid.scale < 1.5)
+      or outline.edge.any(side => side.distance_to(piece.to) < 1e-12)
   }
 
   for cell, is_blade in grid.blade(outline) {

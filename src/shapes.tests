@@ -1,5 +1,8 @@
-// Outlines that the tests share.
+// Outlines and leaves that the tests share.
 import ./geometry { point }
+import ./grid { Resolution }
+import ./growth
+import ./leaf { Leaf }
 import ./outline { Outline }
 import ./svg_path
 
@@ -14,6 +17,10 @@ pub table Shape | path: Str {
 }
 
 pub fn Shape.outline(self) -> Outline { Outline(svg_path.parse(@path)) }
+
+pub fn Shape.leaf(self, resolution: Resolution = 96) -> Leaf {
+  Leaf(@outline(), growth.grow(@outline(), 10), resolution)
+}
 
 // An outline through any corners at all, or none if it's refused.
 pub fn scribble(corners: [(i8, i8)]) -> Outline? {

@@ -43,6 +43,8 @@ pub fn Tissue.stage(self) -> Stage {
   if @age >= turning_age { :turning } else { :green }
 }
 
+pub fn Tissue.is_fed(self) -> Bool { @stage().is_alive }
+
 // Returns what this tissue becomes between two days.
 pub fn Tissue.aged(self, from: Day, to: Day) -> Tissue {
   require from <= to

@@ -1,5 +1,5 @@
 // The page as square cells, and which of them the blade covers.
-import ./geometry { Point, Segment, crossings, point }
+import ./geometry { Bounds, Point, Segment, crossings, point }
 import ./outline { Outline }
 
 // Cells are numbered row by row from the top left.
@@ -36,6 +36,19 @@ pub fn Grid.find_cell(self, place: Point) -> Cell? {
 
 pub fn Grid.center(self, cell: Cell) -> Point {
   point((F64(cell % @width) + 0.5) / @scale, (F64(cell / @width) + 0.5) / @scale)
+}
+
+// Returns the page's cells that the bounds overlap.
+pub fn Grid.cells_within(self, bounds: Bounds) -> List<Cell> {
+  (low, high) = (bounds.low * @scale, (bounds.high * @scale).map(F64.ceil))
+  var cells = List<Cell>()
+  for y in low.y.to_int_clamped(0, @height)..high.y.to_int_clamped(0, @height) {
+    for x in low.x.to_int_clamped(0, @width)..high.x.to_int_clamped(0, @width) {
+      cells.push(y * @width + x)
+    }
+  }
+
+  cells
 }
 
 // Returns an unbroken chain of cells from one end of the segment to the other.

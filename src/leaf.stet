@@ -123,3 +123,13 @@ pub fn Leaf.loads(self) -> List<Size> {
 pub fn Leaf.count(self, stage: Stage) -> Int {
   @pixels.count(pixel => pixel.tissue.stage() == stage)
 }
+
+// The position in `pixels` of the first one that's in this cell or a later one.
+pub fn Leaf.first_pixel_from(self, cell: Cell) -> Int {
+  @pixels.partition_point(pixel => pixel.cell < cell)
+}
+
+// The tissue where the stalk joins the blade.
+pub fn Leaf.base_tissue(self) -> Tissue {
+  @pixels[@first_pixel_from(@grid.cell_at(@outline.base))].tissue
+}

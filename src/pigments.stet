@@ -30,7 +30,7 @@ pub fn ink(pigment: Pigment) -> Rgb {
 
 // Goes from 0 when tissue starts to turn to 1 when it dies, and on past both.
 fn decline(tissue: Tissue) -> F32 {
-  F32(Int(tissue.age) - turning_age) / F32(dying_age - turning_age)
+  F32(tissue.wear() - turning_age) / F32(dying_age - turning_age)
 }
 
 // `mottle` is from 0 to 1, and varies the shade from place to place.
@@ -50,9 +50,12 @@ pub fn Palette.tissue_color(self, tissue: Tissue, day: Day, mottle: F32) -> Rgb 
 // The green lies over the gold, and uncovers it as it goes. The gold then reddens, and browns.
 fn Palette.living_color(self, tissue: Tissue, day: Day, mottle: F32) -> Rgb {
   progress = decline(tissue)
+
+  // Tissue that dies of thirst doesn't redden.
+  blush = 1 - smoothstep(0, F32(turning_age), F32(tissue.thirst))
   @green(tissue, day)
     .mix(ink(@gold), smoothstep(0, 0.3, progress))
-    .mix(ink(@red), smoothstep(0.2, 0.5 + 0.35 * mottle, progress))
+    .mix(ink(@red), blush * smoothstep(0.2, 0.5 + 0.35 * mottle, progress))
     .mix(ink(@brown), smoothstep(0.75, 1, progress))
 }
 

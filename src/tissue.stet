@@ -29,21 +29,43 @@ pub table Stage | is_alive: Bool {
   gone          | false
 }
 
-pub type Tissue { pub readonly remoteness: Remoteness, pub readonly age: Age = 0 }
+// Tissue that's cut off dries out in any season. It's dead within `days_to_dry`, and the farther it
+// is from a working vein, the sooner.
+pub const days_to_dry = 30
+const thirst_per_remoteness = 6
+
+type Thirst = u32 where it <= dying_age
+
+// From the best to the worst.
+pub type Supply = intact | cut | eaten
+
+pub type Tissue {
+  pub readonly remoteness: Remoteness,
+  pub readonly supply: Supply = :intact,
+  pub readonly age: Age = 0,
+  pub readonly thirst: Thirst = 0,
+}
 
 pub fn Tissue.new(remoteness: Remoteness) -> Tissue {
-  claim result.stage() == :green
+  claim result.stage() == :green and result.is_fed()
 
   Tissue { remoteness }
 }
 
+// Age and thirst both bring death nearer, but only age makes dead tissue fall.
+pub fn Tissue.wear(self) -> Int { @age + @thirst }
+
 pub fn Tissue.stage(self) -> Stage {
-  if @age >= falling_age { return :gone }
-  if @age >= dying_age { return :brown }
-  if @age >= turning_age { :turning } else { :green }
+  if @supply is :eaten or @age >= falling_age { return :gone }
+  if @wear() >= dying_age { return :brown }
+  if @wear() >= turning_age { :turning } else { :green }
 }
 
-pub fn Tissue.is_fed(self) -> Bool { @stage().is_alive }
+pub fn Tissue.is_fed(self) -> Bool {
+  claim result == (@supply is :intact and @stage() is :green | :turning)
+
+  @supply is :intact and @stage().is_alive
+}
 
 // Returns what this tissue becomes between two days.
 pub fn Tissue.aged(self, from: Day, to: Day) -> Tissue {
@@ -52,8 +74,41 @@ pub fn Tissue.aged(self, from: Day, to: Day) -> Tissue {
   claim if not @stage().is_alive { not result.stage().is_alive }
 
   autumn_days = max(to, autumn) - max(from, autumn)
+  dry_days = if @supply is :intact { 0 } else { to - from }
   age = @age + autumn_days * (base_pace + Int(@remoteness))
-  Tissue { ..self, age: u32(min(age, falling_age)) }
+  thirst = @thirst + dry_days * (dying_age / days_to_dry + thirst_per_remoteness * Int(@remoteness))
+  Tissue { ..self, age: u32(min(age, falling_age)), thirst: u32(min(thirst, dying_age)) }
+}
+
+// Returns this tissue as a bite leaves it. What an earlier bite did is never undone.
+pub fn Tissue.harmed(self, supply: Supply, remoteness: Remoteness) -> Tissue {
+  claim Int(result.stage()) >= Int(@stage())
+  claim if supply is not :intact { not result.is_fed() }
+
+  Tissue {
+    ..self,
+    supply: if Int(supply) > Int(@supply) { supply } else { @supply },
+    remoteness: max(remoteness, @remoteness),
+  }
+}
+
+pub proof fn cut_tissue_browns_ahead_of_schedule(
+  tissue: Tissue,
+  remoteness: Remoteness,
+  bitten: Day,
+  day: Day,
+) {
+  require tissue.is_fed(), bitten < day
+
+  spec cut = tissue.harmed(:cut, remoteness).aged(bitten, day)
+  spec spared = tissue.aged(bitten, day)
+  claim cut.wear() > spared.wear() and Int(cut.stage()) >= Int(spared.stage())
+  claim if day >= bitten + 30 { not cut.stage().is_alive }
+
+  // Unless it was due to die the very next day, it's dead at least a day before it would have been.
+  claim if day < 365 and not tissue.aged(bitten, day + 1).stage().is_alive {
+    not cut.stage().is_alive
+  }
 }
 
 pub proof fn remote_tissue_turns_first(near: Remoteness, far: Remoteness, day: Day) {

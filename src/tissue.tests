@@ -16,3 +16,12 @@ test "the most remote tissue turns, browns and falls weeks before that on a rib"
   expect schedule(Tissue(max_remoteness)) == ["09-25", "10-19", "11-07"]
   expect schedule(Tissue(0)) == ["10-11", "11-20", "12-21"]
 }
+
+test "tissue that's cut off in spring browns within a month, and hangs on until autumn" {
+  expect schedule(Tissue(0).harmed(:cut, 0)) == ["03-16", "03-31", "12-21"]
+  expect schedule(Tissue(0).harmed(:cut, max_remoteness)) == ["03-07", "03-13", "11-07"]
+}
+
+test "eaten tissue is gone at once, and for good" {
+  expect Tissue(0).harmed(:eaten, 0).harmed(each(Supply.all), 0).stage() == :gone
+}

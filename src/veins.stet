@@ -50,6 +50,28 @@ pub proof fn every_vein_leads_to_the_stalk(veins: Veins, id: NodeId, steps: Int)
   }
 }
 
+// Returns whether sap still reaches each node, given which nodes' own pieces are severed.
+pub fn Veins.working(self, is_severed: [Bool]) -> List<Bool> {
+  require is_severed.size == @nodes.size
+  claim result.size == @nodes.size
+  claim every id in 0..@nodes.size { result[id] == @is_whole_to_stalk(is_severed, id) }
+  claim if not is_severed.has(true) { result.all(works => works) }
+
+  var working = List<Bool>()
+  for id, node in @nodes {
+    working.push(not is_severed[id] and (id == stalk or working[node.parent]))
+  }
+
+  working
+}
+
+spec fn Veins.is_whole_to_stalk(self, is_severed: [Bool], id: Int) -> Bool {
+  require is_severed.size == @nodes.size, 0 <= id < @nodes.size
+  decreases id
+
+  not is_severed[id] and (id == stalk or @is_whole_to_stalk(is_severed, @nodes[id].parent))
+}
+
 // Returns each node's load: the count of pixels that it feeds, by itself or through the veins
 // beyond it. `feeders` has, for each pixel that's being fed, the node that it draws from.
 pub fn Veins.loads(self, feeders: [NodeId]) -> List<Size> {

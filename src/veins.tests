@@ -37,3 +37,15 @@ test "a node's load counts the pixels whose sap passes through it" (
     expect load == feeders.count(feeder => way_to_stalk(veins, feeder).has(id))
   }
 }
+
+test "a vein works unless it's severed on its way to the stalk" (
+  choices: List<u8>,
+  cuts: List<u8>,
+) {
+  veins = tree_of(choices)
+  var is_severed = List.filled(veins.nodes.size, false)
+  for cut in cuts { is_severed[Int(cut) % veins.nodes.size] = true }
+  for id, works in veins.working(is_severed) {
+    expect works == way_to_stalk(veins, id).all(node => not is_severed[node])
+  }
+}

@@ -1,21 +1,14 @@
 // One leaf on one day: its veins, and the tissue of each pixel of its blade.
+import ./bites { Bite }
 import ./calendar { Day }
-import ./distances { Distances, Source }
 import ./grid { Cell, Grid, Resolution }
 import ./outline { Outline }
-import ./tissue { Remoteness, Stage, Tissue, max_remoteness }
-import ./veins { NodeId, Rank, Veins, stalk }
+import ./survey { Reading, Survey }
+import ./tissue { Remoteness, Stage, Supply, Tissue, max_remoteness }
+import ./veins { NodeId, Veins, stalk }
 
-// Sap flows more freely in a larger vein. So a pixel's remoteness is a weighted sum of its
-// distances to the nearest rib, to the nearest rib or branch, and to the nearest vein of any kind.
-table Gauge | finest: Rank | weight: Int {
-  ribs      | :rib         | 1
-  branches  | :branch      | 3
-  any_vein  | :veinlet     | 9
-}
-
-// `feeder` is the end of the nearest piece of vein.
-pub data Pixel { cell: Cell, feeder: NodeId, tissue: Tissue }
+// A pixel draws all year from the vein that's nearest in spring, which is `gap` away.
+pub data Pixel { cell: Cell, feeder: NodeId, gap: u32, tissue: Tissue }
 
 pub type Leaf {
   pub readonly outline: Outline,
@@ -23,79 +16,99 @@ pub type Leaf {
   pub readonly grid: Grid,
   pub readonly pixels: List<Pixel>,  // in the order of their cells
   pub readonly day: Day = 0,
-  blade: List<Bool>,  // by cell
+  pub readonly past_bites: List<Bite> = [],
+  coming_bites: List<Bite>,
+  is_open: List<Bool>,  // whether each cell is in the blade and uneaten
+  farthest: Int,        // the greatest weighted sum of distances, before any bite
 }
 
-// Makes the leaf as it is on the first day of spring.
-pub fn Leaf.new(take outline: Outline, take veins: Veins, resolution: Resolution) -> Leaf {
+// Makes the leaf as it is on the first morning of spring, before any of its bites.
+pub fn Leaf.new(
+  take outline: Outline,
+  take veins: Veins,
+  take bites: List<Bite>,
+  resolution: Resolution,
+) -> Leaf {
+  claim result.pixels.all(pixel => pixel.tissue.is_fed())
+
   grid = Grid(outline, resolution)
   blade = grid.blade(outline)
-  pixels = feed_blade(veins, grid, blade)
-  var leaf = Leaf { outline, veins, grid, blade, pixels }
-  leaf.measure_remoteness()
-  leaf
-}
+  survey = Survey(veins, List.filled(veins.nodes.size, true), grid, blade)
+  var farthest = 0
+  for cell in 0..grid.size() {
+    if survey.at(cell) is some(reading) { farthest = max(farthest, reading.weighted_sum) }
+  }
 
-fn feed_blade(veins: Veins, grid: Grid, blade: [Bool]) -> List<Pixel> {
-  distances = Distances(grid, blade, sources(veins, grid, _ => true))
   var pixels = List<Pixel>()
   for cell, is_blade in blade {
     if not is_blade { continue }
-    feeder = distances.nearest(cell) else panic("the blade is in one piece with the stalk")
-    pixels.push(Pixel { cell, feeder, tissue: Tissue(0) })
+    reading = survey.at(cell) else panic("the blade is in one piece with the stalk")
+    tissue = Tissue(remoteness(reading, farthest))
+    pixels.push(Pixel { cell, feeder: reading.nearest, gap: u32(reading.gap), tissue })
   }
 
-  pixels
+  Leaf { outline, veins, grid, pixels, coming_bites: bites, is_open: blade, farthest }
 }
 
-// The cells that the chosen pieces of vein pass through, labeled with their nodes.
-fn sources(veins: Veins, grid: Grid, is_chosen: fn(NodeId) -> Bool) -> List<Source> {
-  var found = List<Source>()
-  for id in 0..veins.nodes.size {
-    if not is_chosen(id) { continue }
-    for cell in grid.cells_along(veins.piece(id)) { found.push(Source { cell, label: id }) }
-  }
-
-  found
-}
-
-fn Leaf.distances(self, gauge: Gauge) -> Distances {
-  chosen = sources(@veins, @grid, id => Int(@veins.nodes[id].rank) <= Int(gauge.finest))
-  Distances(@grid, @blade, chosen)
-}
-
-// Each pixel's weighted sum of distances.
-fn Leaf.weighted_distances(self) -> List<Int> {
-  var sums = List.filled(@pixels.size, 0)
-  for gauge in Gauge.all {
-    distances = @distances(gauge)
-    for index, pixel in @pixels {
-      length = distances.at(pixel.cell) else panic("the blade is in one piece with the stalk")
-      sums[index] += gauge.weight * length
-    }
-  }
-
-  sums
-}
-
-fn Leaf.measure_remoteness(edit self) {
-  sums = @weighted_distances()
-  farthest = sums.max() else panic("the blade has pixels")
-  for index, sum in sums { @pixels[index].tissue = Tissue(remoteness(sum, farthest)) }
-}
-
-// The scale is set by the leaf's farthest pixel, so that a leaf of any shape has a whole autumn.
-fn remoteness(sum: Int, farthest: Int) -> Remoteness {
+// The scale ends at the unbitten leaf's farthest pixel, so that any shape has a whole autumn.
+fn remoteness(reading: Reading?, farthest: Int) -> Remoteness {
+  sum = reading?.weighted_sum else return max_remoteness
   if sum >= farthest { max_remoteness } else { u16(sum * max_remoteness / farthest) }
 }
 
+// Lets time pass, and takes each bite on its own day.
 pub fn Leaf.advance_to(edit self, day: Day) {
   require day >= @day
   claim @day == day and identical(@veins, old @veins)
   claim never_revives(old @pixels, @pixels)
 
-  @pixels = @pixels.map(pixel => Pixel { ..pixel, tissue: pixel.tissue.aged(@day, day) })
+  while @coming_bites.map(bite => bite.day).min() is some(next) and next <= day {
+    invariant never_revives(old @pixels, @pixels)
+
+    @age_to(next)
+    @take_todays_bites()
+  }
+
+  @age_to(day)
+}
+
+fn Leaf.age_to(edit self, day: Day) {
+  claim never_revives(old @pixels, @pixels)
+
+  for edit pixel in @pixels { pixel.tissue = pixel.tissue.aged(@day, day) }
   @day = day
+}
+
+fn Leaf.take_todays_bites(edit self) {
+  claim never_revives(old @pixels, @pixels)
+
+  for bite in @coming_bites.filter(bite => bite.day == @day) {
+    for cell in bite.cells(@grid) { @is_open[cell] = false }
+    @past_bites.push(bite)
+  }
+
+  @coming_bites.retain(bite => bite.day != @day)
+  is_working = @working_veins()
+  survey = Survey(@veins, is_working, @grid, @is_open)
+  for edit pixel in @pixels {
+    reading = survey.at(pixel.cell)
+    is_way_clear = reading is some(now) and now.gap <= pixel.gap
+    left = supply(@is_open[pixel.cell], is_working[pixel.feeder], is_way_clear)
+    pixel.tissue = pixel.tissue.harmed(left, remoteness(reading, @farthest))
+  }
+}
+
+fn Leaf.working_veins(self) -> List<Bool> {
+  is_severed =
+    List.filled_by(@veins.nodes.size, id => @past_bites.any(bite => bite.severs(@veins.piece(id))))
+  @veins.working(is_severed)
+}
+
+// A bite can cut a pixel off by severing its vein, or by coming between the two.
+table supply(is_uneaten: Bool, does_feeder_work: Bool, is_way_clear: Bool) -> Supply {
+  false | _    | _    => :eaten
+  true  | true | true => :intact
+  true  | _    | _    => :cut
 }
 
 // Every pixel is still in its place, none has gone back a stage, and none that was dead is alive.

@@ -1,10 +1,12 @@
 import ./calendar { day_of }
+import ./geometry { distance, point }
 import ./growth
 import ./shapes { Shape, scribble }
+import ./veins { Rank }
 
 test "in spring the stalk of any leaf feeds its whole blade" (corners: List<(i8, i8)>) {
   outline = scribble(corners) else return
-  leaf = Leaf(outline, growth.grow(outline, 8), 70)
+  leaf = Leaf(outline, growth.grow(outline, 8), [], 70)
   expect leaf.loads()[stalk] == leaf.grid.blade(outline).count(is_blade => is_blade)
 }
 
@@ -59,4 +61,101 @@ test "the stalk's load falls as tissue dies, and is nothing by midwinter" {
   expect leaf.loads()[stalk] == leaf.count(:green) + leaf.count(:turning)
   leaf.advance_to(day_of(12, 21))
   expect leaf.loads()[stalk] == 0 and leaf.count(:gone) == leaf.pixels.size
+}
+
+fn tissue_at(leaf: Leaf, x: F64, y: F64) -> Tissue {
+  leaf.pixels[leaf.first_pixel_from(leaf.grid.cell_at(point(x, y)))].tissue
+}
+
+test "a bite through the midrib browns the tip in summer, and spares the base" {
+  x = Shape.oval.outline().base.x
+  var leaf = Shape.oval.leaf(bites: [Bite(day_of(6, 1), point(x, 0.4), 0.03)])
+  leaf.advance_to(day_of(5, 31))
+  expect leaf.loads()[stalk] == leaf.pixels.size
+
+  leaf.advance_to(day_of(6, 1))
+  expect tissue_at(leaf, x, 0.4).stage() == :gone
+  expect tissue_at(leaf, x, 0.15).stage() == :green and not tissue_at(leaf, x, 0.15).is_fed()
+
+  leaf.advance_to(day_of(7, 1))
+  expect tissue_at(leaf, x, 0.15).stage() == :brown and tissue_at(leaf, x, 0.6).stage() == :green
+  expect leaf.loads()[stalk] == leaf.count(:green)
+}
+
+test "a bite through the stalk kills the whole leaf" {
+  var leaf = Shape.star.leaf(bites: [Bite(0, Shape.star.outline().foot, 0.02)])
+  leaf.advance_to(0)
+  expect leaf.loads()[stalk] == 0
+  leaf.advance_to(30)
+  expect leaf.count(:brown) == leaf.pixels.size
+}
+
+test "a bite that misses the leaf changes nothing" {
+  var bitten = Shape.oval.leaf(bites: [Bite(9, each(point(0, 0), point(-5, 1e9)), 0.05)])
+  var spared = Shape.oval.leaf()
+  bitten.advance_to(day_of(10, 20))
+  spared.advance_to(day_of(10, 20))
+  expect bitten.pixels == spared.pixels
+}
+
+// Generated numbers lean toward small ones, so these are scattered over the page.
+data Nibble { day: Day, x: u8, y: u8, size: u8 }
+
+fn Nibble.bite(self) -> Bite {
+  center = point(F64(@x *% 97 +% 90), F64(@y *% 59 +% 120)) / 255
+  Bite(@day, center, 0.01 + F64(@size) / 2000)
+}
+
+fn is_severed_below(leaf: Leaf, start: NodeId) -> Bool {
+  var id = start
+  while not leaf.past_bites.any(bite => bite.severs(leaf.veins.piece(id))) {
+    if id == stalk { return false }
+    id = leaf.veins.nodes[id].parent
+  }
+
+  true
+}
+
+fn is_in_a_hole(leaf: Leaf, cell: Cell, slack: F64) -> Bool {
+  center = leaf.grid.center(cell)
+  leaf.past_bites.any(
+    bite => bite.discs.any(disc => distance(disc.center, center) < disc.radius + slack)
+  )
+}
+
+test "bites cut off just the tissue beyond them" (shape: Shape, nibbles: [Nibble; 3], day: Day) {
+  var leaf = shape.leaf(bites: nibbles.map(nibble => nibble.bite()))
+  leaf.advance_to(day)
+  expect leaf.past_bites.size == nibbles.count(nibble => nibble.day <= day)
+  for pixel in leaf.pixels {
+    if is_in_a_hole(leaf, pixel.cell, 0) {
+      expect pixel.tissue.supply == :eaten
+    } else if is_severed_below(leaf, pixel.feeder) {
+      expect pixel.tissue.supply == :cut
+    } else if not is_in_a_hole(leaf, pixel.cell, F64(pixel.gap) / 4.9 / leaf.grid.scale) {
+      // No hole is near enough to lie between the pixel and its vein.
+      expect pixel.tissue.supply == :intact
+    }
+  }
+}
+
+test "a date's leaf is the same whichever dates came before it" (
+  shape: Shape,
+  nibbles: [Nibble; 3],
+  days: [Day; 4],
+) {
+  var direct = shape.leaf(bites: nibbles.map(nibble => nibble.bite()))
+  var stepped = shape.leaf(bites: nibbles.reversed().map(nibble => nibble.bite()))
+  for day in days.sorted() { stepped.advance_to(day) }
+  direct.advance_to(stepped.day)
+  expect direct.pixels == stepped.pixels
+}
+
+test "bites never make any tissue last longer" (shape: Shape, nibbles: [Nibble; 3], day: Day) {
+  var bitten = shape.leaf(bites: nibbles.map(nibble => nibble.bite())), spared = shape.leaf()
+  bitten.advance_to(day)
+  spared.advance_to(day)
+  for index, pixel in spared.pixels {
+    expect bitten.pixels[index].tissue.wear() >= pixel.tissue.wear()
+  }
 }

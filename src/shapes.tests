@@ -1,4 +1,5 @@
 // Outlines and leaves that the tests share.
+import ./bites { Bite }
 import ./geometry { point }
 import ./grid { Resolution }
 import ./growth
@@ -18,8 +19,8 @@ pub table Shape | path: Str {
 
 pub fn Shape.outline(self) -> Outline { Outline(svg_path.parse(@path)) }
 
-pub fn Shape.leaf(self, resolution: Resolution = 96) -> Leaf {
-  Leaf(@outline(), growth.grow(@outline(), 10), resolution)
+pub fn Shape.leaf(self, resolution: Resolution = 96, bites: List<Bite> = []) -> Leaf {
+  Leaf(@outline(), growth.grow(@outline(), 10), bites, resolution)
 }
 
 // An outline through any corners at all, or none if it's refused.

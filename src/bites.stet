@@ -1,0 +1,40 @@
+// The holes that insects eat.
+import random
+import ./calendar { Day }
+import ./geometry { Bounds, Point, Segment, distance, heading }
+import ./grid { Cell, Grid }
+
+const nibbles = 11
+
+pub data Disc { center: Point, radius: F64 }
+
+// The hole is all of the discs together.
+pub data Bite { day: Day, discs: List<Disc> }
+
+// Makes a hole with a scalloped edge, which lies between three quarters of the radius and all of
+// it.
+pub fn Bite.new(day: Day, center: Point, radius: F64) -> Bite {
+  var rng = random.new(center.x.bits() ^ (center.y.bits() >> 1))
+  var discs: List<Disc> = [Disc { center, radius: 0.75 * radius }]
+  for nibble in 0..nibbles {
+    size = (0.22 + 0.14 * rng.float()) * radius
+    reach = (0.84 + 0.16 * rng.float()) * radius
+    direction = heading((F64(nibble) + 0.6 * rng.float()) / F64(nibbles))
+    discs.push(Disc { center: center + direction * (reach - size), radius: size })
+  }
+
+  Bite { day, discs }
+}
+
+// A vein is severed when the hole reaches its center line.
+pub fn Bite.severs(self, piece: Segment) -> Bool {
+  @discs.any(disc => piece.distance_to(disc.center) < disc.radius)
+}
+
+// The cells whose centers are in the hole. A cell may be listed more than once.
+pub fn Bite.cells(self, grid: Grid) -> List<Cell> {
+  @discs.flat_map(disc => {
+    nearby = grid.cells_within(Bounds.around([disc.center]).padded(disc.radius))
+    nearby.filter(cell => distance(grid.center(cell), disc.center) < disc.radius)
+  })
+}

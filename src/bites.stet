@@ -4,21 +4,20 @@ import ./calendar { Day }
 import ./geometry { Bounds, Point, Segment, distance, heading }
 import ./grid { Cell, Grid }
 
-const nibbles = 11
+const nibbles = 9
 
 pub data Disc { center: Point, radius: F64 }
 
 // The hole is all of the discs together.
 pub data Bite { day: Day, discs: List<Disc> }
 
-// Makes a hole with a scalloped edge, which lies between three quarters of the radius and all of
-// it.
+// Makes a ragged hole, whose edge lies between 60% of the radius and all of it.
 pub fn Bite.new(day: Day, center: Point, radius: F64) -> Bite {
   var rng = random.new(center.x.bits() ^ (center.y.bits() >> 1))
-  var discs: List<Disc> = [Disc { center, radius: 0.75 * radius }]
+  var discs: List<Disc> = [Disc { center, radius: 0.6 * radius }]
   for nibble in 0..nibbles {
-    size = (0.22 + 0.14 * rng.float()) * radius
-    reach = (0.84 + 0.16 * rng.float()) * radius
+    size = (0.24 + 0.22 * rng.float()) * radius
+    reach = (0.66 + 0.34 * rng.float()) * radius
     direction = heading((F64(nibble) + 0.6 * rng.float()) / F64(nibbles))
     discs.push(Disc { center: center + direction * (reach - size), radius: size })
   }

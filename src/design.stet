@@ -1,13 +1,24 @@
 // Reads the designer's file.
 import json { Json }
+import ./bites { Bite }
+import ./calendar { Date }
+import ./geometry { point }
 import ./growth { Fineness }
 import ./outline { Outline }
 import ./pigments { Palette }
 import ./svg_path
 
-data DesignFile is Json { outline: Text, colors: Palette = Palette {}, fineness: Fineness = 80 }
+data DesignFile is Json {
+  outline: Text,
+  colors: Palette = Palette {},
+  bites: List<BiteEntry> = [],
+  fineness: Fineness = 80,
+}
 
-pub data Design { outline: Outline, palette: Palette, fineness: Fineness }
+data BiteEntry is Json { date: Date, x: F64, y: F64, radius: Radius }
+type Radius = F64 where it > 0, "must be more than 0"
+
+pub data Design { outline: Outline, palette: Palette, bites: List<Bite>, fineness: Fineness }
 
 pub data BadDesign { message: Text }
 
@@ -21,5 +32,18 @@ pub fn parse(source: [u8]) -> Design {
   }
 
   outline = Outline(corners) catch e { fail BadDesign { message: "outline: {e.message}" } }
-  Design { outline, palette: file.colors, fineness: file.fineness }
+  bites = file.bites.map(entry => place_bite(entry, outline))
+  Design { outline, palette: file.colors, bites, fineness: file.fineness }
+}
+
+fn place_bite(entry: BiteEntry, outline: Outline) -> Bite {
+  center = outline.place_on_page(point(entry.x, entry.y))
+  radius = outline.length_on_page(entry.radius)
+
+  // Distances from the bite are found by way of their squares.
+  if not (center.length() + radius).powi(2).is_finite() {
+    fail BadDesign { message: "the bite on {entry.date}: its numbers are too large" }
+  }
+
+  Bite(entry.date.day, center, radius)
 }

@@ -44,7 +44,8 @@ fn days_to_draw(dates: [Date]) -> List<Day> {
 
 fn draw_year(chosen: Design, days: [Day], size: Resolution, folder: Path) {
   io.make_folders(folder)
-  var leaf = Leaf(chosen.outline, growth.grow(chosen.outline, chosen.fineness), [], size)
+  grown = growth.grow(chosen.outline, chosen.fineness)
+  var leaf = Leaf(chosen.outline, grown, chosen.bites, size)
   lines = Linework(leaf)
   for day in days {
     leaf.advance_to(day)

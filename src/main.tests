@@ -43,6 +43,21 @@ test "the designer's colors are used" with scenarios {
   })
 }
 
+test "a bite is placed in the outline's own units" with scenarios {
+  with_design(kite + `, "bites": [{"date": "05-02", "x": 50, "y": 102, "radius": 1}]`, () => {
+    report = run_command("design 05-01 05-02 06-01 -o year --size 100").stdout
+    expect report.lines() == [
+      "05-01.ppm: the stalk feeds 1889 of 1889 pixels (1889 green, 0 turning, 0 brown, 0 gone)",
+      "05-02.ppm: the stalk feeds 0 of 1889 pixels (1889 green, 0 turning, 0 brown, 0 gone)",
+      "06-01.ppm: the stalk feeds 0 of 1889 pixels (0 green, 0 turning, 1889 brown, 0 gone)",
+    ]
+  })
+}
+
+fn bitten_kite(radius: Str) -> Text {
+  kite + `, "bites": [{"date": "05-02", "x": 0, "y": 0, "radius": ` + radius + `}]`
+}
+
 table Mistake | fields: Text                              | message: Str {
   no_outline  | ""                                        | `"outline": is needed`
   bad_path    | `"outline": "M0 0 5"`                     | `outline: expected a number, at character 7`
@@ -50,6 +65,8 @@ table Mistake | fields: Text                              | message: Str {
   bad_color   | kite + `, "colors": {"red": "rouge"}`     | `"colors.red": must be a color, such as #3366cc`
   clear_color | kite + `, "colors": {"red": "#ff000080"}` | `"colors.red": must be opaque`
   misspelling | kite + `, "colours": {}`                  | `line 1: colours isn't allowed here. Did you mean colors?`
+  no_radius   | bitten_kite("0")                          | `"bites[0].radius": must be more than 0`
+  huge_bite   | bitten_kite("1e300")                      | `the bite on 05-02: its numbers are too large`
   too_coarse  | kite + `, "fineness": 7`                  | `"fineness": must be 8 to 400`
 }
 

@@ -12,6 +12,8 @@ pub type Outline {
   pub readonly base: Point,  // where the stalk joins the blade
   pub readonly foot: Point,  // the stalk's other end
   pub readonly page: Point,  // the page's width and height
+  drawn: Bounds,             // around the blade, in the designer's units
+  padded: Bounds,            // the page, in units of the blade's longer side
 }
 
 pub table BadOutline | message: LogLine {
@@ -38,7 +40,16 @@ pub fn Outline.new(corners: [Point]) -> Outline {
     base: padded.fit(blade[0]),
     foot: padded.fit(foot),
     page: padded.fit(padded.high),
+    drawn,
+    padded,
   }
+}
+
+// These convert from the designer's units to the page's.
+pub fn Outline.place_on_page(self, place: Point) -> Point { @padded.fit(@drawn.fit(place)) }
+
+pub fn Outline.length_on_page(self, length: F64) -> F64 {
+  length / @drawn.longer_side() / @padded.longer_side()
 }
 
 // Whether the corners are all on one line, but for rounding.

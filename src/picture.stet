@@ -7,8 +7,9 @@ import ./pigments { Palette, ink }
 import ./tissue { Tissue }
 import ./veins { stalk }
 
-// A radius, as a fraction of the page. The rim is the line around the blade and the stalk.
+// As fractions of the page. The rim is the line around the blade and the stalk.
 const rim_radius = 0.0008
+const stain_width = 0.009
 
 // The lines that stay the same all year. Each list has how much of each cell is covered, out
 // of 255.
@@ -20,9 +21,7 @@ pub fn Linework.new(leaf: Leaf) -> Linework {
   blank = List.filled(grid.size(), u8(0))
   var lines = Linework { veins: blank, shadows: blank, rim: blank }
 
-  // Even in a small picture, the rim is wide enough to hide the steps of the blade's pixels.
-  rim = max(rim_radius, 0.9 / grid.scale)
-  for side in leaf.outline.edge { stroke(edit lines.rim, grid, side, rim) }
+  for side in leaf.outline.edge { stroke(edit lines.rim, grid, side, edging_radius(grid)) }
 
   loads = leaf.loads()
   for id, load in loads {
@@ -34,6 +33,26 @@ pub fn Linework.new(leaf: Leaf) -> Linework {
   }
 
   lines
+}
+
+// Even in a small picture, a line along an edge has to hide the steps of the tissue's pixels.
+fn edging_radius(grid: Grid) -> F64 { max(rim_radius, 0.9 / grid.scale) }
+
+// The marks of the bites so far: each hole, the dark line around it, and a soft stain beyond that.
+type Wounds { holes: List<u8>, scars: List<u8>, stains: List<u8> }
+
+fn Wounds.new(leaf: Leaf) -> Wounds {
+  grid = leaf.grid
+  blank = List.filled(grid.size(), u8(0))
+  var wounds = Wounds { holes: blank, scars: blank, stains: blank }
+  for disc in leaf.past_bites.flat_map(bite => bite.discs) {
+    dot = Segment { from: disc.center, to: disc.center }
+    stroke(edit wounds.holes, grid, dot, disc.radius)
+    stroke(edit wounds.scars, grid, dot, disc.radius + 2 * edging_radius(grid))
+    stroke(edit wounds.stains, grid, dot, disc.radius + stain_width / 2, blur: stain_width)
+  }
+
+  wounds
 }
 
 // The radius of a vein that feeds this area, both in the page's units.
@@ -57,35 +76,63 @@ fn from_byte(level: u8) -> F32 { F32(level) / 255 }
 
 pub fn ppm(leaf: Leaf, lines: Linework, palette: Palette) -> List<u8> {
   grid = leaf.grid
+  painter = Painter {
+    leaf,
+    lines,
+    palette,
+    wounds: Wounds(leaf),
+    stalk_color: palette.vein_color(leaf.base_tissue()),
+  }
+
   header = "P6\n{grid.width} {grid.height}\n255\n"
-  stalk_color = palette.vein_color(leaf.base_tissue())
   var file = copy header.bytes
   file.grow_by(3 * grid.size(), 0)
-  file[header.size..].parallel_chunks(3 * grid.width, (start, edit row) => {
-    var next = leaf.first_pixel_from(start / 3)
-    for x in 0..grid.width {
-      cell = start / 3 + x
-      var ground = ink(palette.background), vein = stalk_color
-      if leaf.pixels.get(next) is some(pixel) and pixel.cell == cell {
-        ground = blade_color(leaf, lines, palette, cell, pixel.tissue)
-        vein = palette.vein_color(pixel.tissue)
-        next += 1
-      }
-
-      color = ground
-        .mix(ink(palette.lace), from_byte(lines.rim[cell]))
-        .mix(vein, from_byte(lines.veins[cell]))
-      for channel, level in [color.r, color.g, color.b] { row[3 * x + channel] = to_byte(level) }
-    }
-  })
-
+  file[header.size..].parallel_chunks(
+    3 * grid.width,
+    (start, edit row) => painter.paint_row(start / 3, edit row),
+  )
   file
 }
 
-fn blade_color(leaf: Leaf, lines: Linework, palette: Palette, cell: Cell, tissue: Tissue) -> Rgb {
-  color = palette.tissue_color(tissue, leaf.day, mottle(leaf.grid.center(cell)))
-  shadow: F32 = if tissue.stage() is :gone { 0 } else { 0.25 * from_byte(lines.shadows[cell]) }
-  color * (1 - shadow)
+type Painter {
+  leaf: read Leaf,
+  lines: read Linework,
+  palette: Palette,
+  wounds: Wounds,
+  stalk_color: Rgb,
+}
+
+fn Painter.paint_row(self, first: Cell, edit row: [u8]) {
+  var next = @leaf.first_pixel_from(first)
+  for x in 0..@leaf.grid.width {
+    var tissue: Tissue? = none
+    if @leaf.pixels.get(next) is some(pixel) and pixel.cell == first + x {
+      tissue = pixel.tissue
+      next += 1
+    }
+
+    color = @color(first + x, tissue)
+    for channel, level in [color.r, color.g, color.b] { row[3 * x + channel] = to_byte(level) }
+  }
+}
+
+// Lays one layer over another. `tissue` is none outside the blade.
+fn Painter.color(self, cell: Cell, tissue: Tissue?) -> Rgb {
+  (background, lace) = (ink(@palette.background), ink(@palette.lace))
+  ground = tissue.map(here => @blade_color(cell, here)) else background
+  vein = tissue.map(here => @palette.vein_color(here)) else @stalk_color
+  ground
+    .mix(lace, from_byte(@lines.rim[cell]))
+    .mix(vein.mix(lace, from_byte(@wounds.stains[cell])), from_byte(@lines.veins[cell]))
+    .mix(lace, if tissue is none { 0 } else { from_byte(@wounds.scars[cell]) })
+    .mix(background, from_byte(@wounds.holes[cell]))
+}
+
+fn Painter.blade_color(self, cell: Cell, tissue: Tissue) -> Rgb {
+  color = @palette.tissue_color(tissue, @leaf.day, mottle(@leaf.grid.center(cell)))
+  if tissue.stage() is :gone { return color }
+  stained = color.mix(ink(@palette.brown), from_byte(@wounds.stains[cell]))
+  stained * (1 - 0.25 * from_byte(@lines.shadows[cell]))
 }
 
 // Blotches of several sizes, from 0 to 1.

@@ -1,4 +1,5 @@
 import colors
+import ./bites { Bite }
 import ./calendar { day_of }
 import ./shapes { Shape }
 
@@ -47,4 +48,13 @@ test "the midrib thickens toward the stalk" {
   lines = Linework(leaf)
   widths = [0.15, 0.4, 0.7, 0.82].map(y => midrib_width(leaf, lines, y))
   expect widths.is_sorted() and widths[3] > 2 * widths[0] > 0
+}
+
+test "a bite leaves a hole from its day on, even in the lace" {
+  center = point(Shape.oval.outline().base.x, 0.4)
+  var leaf = Shape.oval.leaf(bites: [Bite(day_of(6, 1), center, 0.05)])
+  lines = Linework(leaf)
+  leaf.advance_to(each(day_of(5, 31), day_of(6, 1), day_of(12, 21)))
+  color = colors_of(leaf, lines, Palette {})[leaf.grid.cell_at(center)]
+  expect (color == Palette {}.background) == (leaf.day >= day_of(6, 1))
 }

@@ -1,7 +1,7 @@
 // Grows a leaf's veins. Each new vein goes to the tissue that's then farthest from any, so the ribs
 // come first, then their branches, and then ever finer veins between them.
 import random
-import ./distances { Distances, Source, straight }
+import ./distances { Distances, Source, diagonal, straight }
 import ./geometry { Point, Segment, cubic, distance, encloses, heading, quadratic }
 import ./grid { Cell, Grid, whole_part }
 import ./outline { Outline }
@@ -295,7 +295,8 @@ fn Grower.lay(edit self, course: Course, rank: Rank) -> NodeId {
 
 // Part of a cell on the edge is outside the outline. This keeps a vein from poking out there.
 fn Grower.trim(self, place: Point) -> Point {
-  is_inner_cell = @to_edge.at(@grid.cell_at(place)) is some(length) and length > 0
+  // The outline may also clip a corner of a cell that's next to those.
+  is_inner_cell = @to_edge.at(@grid.cell_at(place)) is some(length) and length > diagonal
   if is_inner_cell or encloses(@edge, place) { return place }
   nearest = @edge.min_by(side => side.distance_to(place)) else panic("an outline has sides")
   nearest.nearest_to(place)

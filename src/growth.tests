@@ -32,6 +32,11 @@ test "they do so in any scribble" (corners: List<(i8, i8)>) {
   expect_well_grown(scribble(corners) else return, 8)
 }
 
+test "no vein pokes out where the outline only clips a cell's corner" {
+  outline = scribble([(-39, 78), (14, -67), (103, 7), (109, -76)]) else panic("it has an area")
+  expect_well_grown(outline, 8)
+}
+
 test "a plain leaf has one rib, which runs to its tip" {
   [tip] = rib_tips(grow(Shape.oval.outline(), 20)) else panic("expected one rib")
   expect tip.y < 0.05

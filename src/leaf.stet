@@ -74,6 +74,9 @@ pub fn Leaf.advance_to(edit self, day: Day) {
 
 fn Leaf.age_to(edit self, day: Day) {
   claim never_revives(old @pixels, @pixels)
+  claim every i in 0..@pixels.size {
+    @pixels[i].tissue == (old @pixels)[i].tissue.aged(old @day, day)
+  }
 
   for edit pixel in @pixels { pixel.tissue = pixel.tissue.aged(@day, day) }
   @day = day

@@ -23,13 +23,20 @@ pub fn Linework.new(leaf: Leaf) -> Linework {
 
   for side in leaf.outline.edge { stroke(edit lines.rim, grid, side, edging_radius(grid)) }
 
-  loads = leaf.loads()
-  for id, load in loads {
+  radii = leaf.loads().map(load => vein_radius(F64(load) / (grid.scale * grid.scale)))
+  for id, radius in radii {
+    stroke(edit lines.veins, grid, leaf.veins.piece(id), radius)
+    stroke(edit lines.shadows, grid, leaf.veins.piece(id), 1.6 * radius, blur: 4 * radius)
+  }
+
+  // Veins stop at the rim. Only the stalk and the thickest ribs run over it, where they meet.
+  for cell, cover in lines.rim { lines.veins[cell] = min(lines.veins[cell], 255 - cover) }
+  base = leaf.veins.nodes.find_where(node => node.at == leaf.outline.base)
+    else panic("the stalk is grown first, and ends at the base")
+  for id, radius in radii {
     piece = leaf.veins.piece(id)
-    radius = vein_radius(F64(load) / (grid.scale * grid.scale))
-    stroke(edit lines.veins, grid, piece, radius)
-    stroke(edit lines.shadows, grid, piece, 1.6 * radius, blur: 4 * radius)
-    if load == loads[stalk] { stroke(edit lines.rim, grid, piece, radius + 2 * rim_radius) }
+    if radius > 0.4 * radii[stalk] { stroke(edit lines.veins, grid, piece, radius) }
+    if id <= base { stroke(edit lines.rim, grid, piece, radius + 2 * rim_radius) }
   }
 
   lines

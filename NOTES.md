@@ -1,5 +1,11 @@
 # Notes
 
+## Open questions
+- **Do all veins count alike in "how far from a working vein"?** Every pixel is close to some fine vein, so that distance alone would turn the whole leaf at once. Remoteness is therefore 1 × the distance to a working rib, plus 3 × that to a rib or a branch, plus 9 × that to any vein, all measured through uneaten tissue. The weights are in src/survey.stet.
+- **Can sap go around a bite?** No: the veins are a tree. Threads that meet in the lace only touch, and a pixel that loses its vein doesn't switch to another.
+- **Does the stalk still "feed" dead tissue?** No. Its load counts the pixels that are alive and not cut off, so it falls to 0 in autumn.
+- **Whose calendar?** A northern one, from March 1 to the end of February, with no years. It can't be changed.
+
 ## Rules that must always hold
 1. Before any damage, every vein leads back to the stalk, and the whole blade is fed.
 2. The stalk's load is the exact count of the pixels that it feeds.
@@ -8,3 +14,16 @@
 5. Dead tissue never revives.
 6. It's the same leaf on every date, whichever other dates I ask for.
 7. The year ends in a brown lace of veins.
+
+## Other rules
+- The leaf is full-grown on March 1, and its green deepens until July 1.
+- The most remote tissue starts to turn on September 25, dies on October 19 and falls on November 7. Tissue on a rib does so on October 11, November 20 and December 21.
+- Remoteness is relative to the unbitten leaf's most remote pixel. Tissue that a bite leaves farther off than that counts as equally remote.
+- Tissue that's cut off before autumn yellows without reddening, is brown in 12 to 30 days, and doesn't fall until November or December.
+- Tissue that keeps its supply, but loses a large vein nearby, turns sooner in autumn.
+- A bite shows in the picture of its own date. It severs any vein whose center line it reaches, the stalk included. One that misses the leaf does nothing.
+- A piece that's bitten free stays in the picture, and browns.
+- Veins keep the thickness that they had in spring. They're in the same places at any `--size`.
+- The blade's pixels are those inside the outline and those that it passes through. An outline that crosses itself is filled by the even-odd rule. The stalk's own pixels aren't counted.
+- A thin rim in the lace's color runs around the blade and the stalk all year.
+- The same design always gives the same pictures.

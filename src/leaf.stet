@@ -63,8 +63,6 @@ pub fn Leaf.advance_to(edit self, day: Day) {
   claim never_revives(old @pixels, @pixels)
 
   while @coming_bites.map(bite => bite.day).min() is some(next) and next <= day {
-    invariant never_revives(old @pixels, @pixels)
-
     @age_to(next)
     @take_todays_bites()
   }

@@ -38,7 +38,7 @@ Dates are `MM-DD`, in a year that starts on March 1. With none, you get eight th
 - Every pixel of a new leaf is fed. On any date, the stalk's load is the exact count of pixels that are alive and not cut off, and no vein carries more than the one that it draws from.
 - Whatever the bites, no pixel ever goes back a stage (green, turning, brown, gone), so dead tissue never revives. The veins never move.
 - Tissue that's marked as cut off is dead within 30 days, and at least a day sooner than it would have been, unless it was due to die the next day.
-- Of two unbitten pixels, the one with the greater remoteness is never at an earlier stage, and it ages faster in autumn. Both are green until September, and gone by December 21.
+- Of two pixels in an unbitten leaf, the one with the greater remoteness is never at an earlier stage, and it ages faster in autumn. Both are green until September, and gone by December 21.
 
 ## What's only tested
 

@@ -1,7 +1,7 @@
 import ./calendar { day_of }
 import ./geometry { distance, point }
 import ./growth
-import ./shapes { Shape, scribble }
+import ./shapes { Nibble, Shape, one_rib_leaf, scribble }
 import ./veins { Rank }
 
 test "in spring the stalk of any leaf feeds its whole blade" (corners: List<(i8, i8)>) {
@@ -82,6 +82,36 @@ test "a bite through the midrib browns the tip in summer, and spares the base" {
   expect leaf.loads()[stalk] == leaf.count(:green)
 }
 
+test "a bite between some tissue and its vein cuts that tissue off, though the vein still works" {
+  base = one_rib_leaf(100).outline.base
+  var leaf = one_rib_leaf(100, [Bite(0, point(base.x + 0.15, 0.4), 0.05)])
+  leaf.advance_to(30)
+  expect tissue_at(leaf, base.x + 0.3, 0.4).stage() == :brown
+
+  // In front of the hole, to either side of its shadow, and across the rib.
+  for (x, y) in [(0.05, 0.4), (0.3, 0.3), (0.3, 0.5), (-0.3, 0.4)] {
+    expect tissue_at(leaf, base.x + x, y).is_fed()
+  }
+}
+
+test "tissue that keeps its supply, but loses a rib nearby, turns sooner" {
+  center = point(Shape.oval.outline().base.x, 0.4)
+  var bitten = Shape.oval.leaf(bites: [Bite(day_of(6, 1), center, 0.03)])
+  var spared = Shape.oval.leaf()
+  bitten.advance_to(day_of(10, 3))
+  spared.advance_to(day_of(10, 3))
+  var early = List<Cell>()
+  for index, pixel in bitten.pixels {
+    if pixel.tissue.is_fed() and pixel.tissue.stage() != spared.pixels[index].tissue.stage() {
+      expect pixel.tissue.stage() == :turning
+      early.push(pixel.cell)
+    }
+  }
+
+  // All of it lies beside the part of the rib that was lost, toward the tip.
+  expect early.size > 0 and early.all(cell => bitten.grid.center(cell).y < 0.45)
+}
+
 test "a bite through the stalk kills the whole leaf" {
   var leaf = Shape.star.leaf(bites: [Bite(0, Shape.star.outline().foot, 0.02)])
   leaf.advance_to(0)
@@ -96,14 +126,6 @@ test "a bite that misses the leaf changes nothing" {
   bitten.advance_to(day_of(10, 20))
   spared.advance_to(day_of(10, 20))
   expect bitten.pixels == spared.pixels
-}
-
-// Generated numbers lean toward small ones, so these are scattered over the page.
-data Nibble { day: Day, x: u8, y: u8, size: u8 }
-
-fn Nibble.bite(self) -> Bite {
-  center = point(F64(@x *% 97 +% 90), F64(@y *% 59 +% 120)) / 255
-  Bite(@day, center, 0.01 + F64(@size) / 2000)
 }
 
 fn is_severed_below(leaf: Leaf, start: NodeId) -> Bool {

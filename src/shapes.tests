@@ -1,11 +1,13 @@
 // Outlines and leaves that the tests share.
 import ./bites { Bite }
+import ./calendar { Day }
 import ./geometry { point }
 import ./grid { Resolution }
 import ./growth
 import ./leaf { Leaf }
 import ./outline { Outline }
 import ./svg_path
+import ./veins { Node, NodeId, Veins, stalk }
 
 pub table Shape | path: Str {
   oval          | "M50 100 C0 90 15 30 50 0 C85 30 100 90 50 100"
@@ -26,4 +28,35 @@ pub fn Shape.leaf(self, resolution: Resolution = 96, bites: List<Bite> = []) -> 
 // An outline through any corners at all, or none if it's refused.
 pub fn scribble(corners: [(i8, i8)]) -> Outline? {
   Outline(corners.map(((x, y)) => point(F64(x), F64(y)))) catch _ { none }
+}
+
+// A square blade whose only vein runs straight up its middle.
+pub fn one_rib_leaf(resolution: Resolution, bites: List<Bite> = []) -> Leaf {
+  outline = Outline(svg_path.parse("M50 100 H0 V0 H100 V100"))
+  var veins = Veins(outline.foot), tip = stalk
+  for y in reverse 0..=100 {
+    at = if y == 100 { outline.base } else { outline.place_on_page(point(50, F64(y))) }
+    tip = veins.sprout(Node { at, parent: tip, rank: :rib })
+  }
+
+  Leaf(outline, veins, bites, resolution)
+}
+
+// Generated numbers lean toward small ones, so these are scattered over the page.
+pub data Nibble { day: Day, x: u8, y: u8, size: u8 }
+
+pub fn Nibble.bite(self) -> Bite {
+  center = point(F64(@x *% 97 +% 90), F64(@y *% 59 +% 120)) / 255
+  Bite(@day, center, 0.01 + F64(@size) / 2000)
+}
+
+// Lists the nodes from this one down to the stalk.
+pub fn way_to_stalk(veins: Veins, start: NodeId) -> List<NodeId> {
+  var way: List<NodeId> = [start], id = start
+  while id != stalk {
+    id = veins.nodes[id].parent
+    way.push(id)
+  }
+
+  way
 }

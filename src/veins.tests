@@ -1,4 +1,5 @@
 import ./geometry { point }
+import ./shapes { way_to_stalk }
 
 // Builds a tree of any shape: each choice picks the parent of one more node.
 fn tree_of(choices: [u8]) -> Veins {
@@ -9,17 +10,6 @@ fn tree_of(choices: [u8]) -> Veins {
   }
 
   veins
-}
-
-// Lists the nodes from this one down to the stalk.
-fn way_to_stalk(veins: Veins, start: NodeId) -> List<NodeId> {
-  var way: List<NodeId> = [start], id = start
-  while id != stalk {
-    id = veins.nodes[id].parent
-    way.push(id)
-  }
-
-  way
 }
 
 test "a fork carries the load of both its arms" {

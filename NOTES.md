@@ -21,6 +21,8 @@
 - Remoteness is relative to the unbitten leaf's most remote pixel. Tissue that a bite leaves farther off than that counts as equally remote.
 - Tissue that's cut off before autumn yellows without reddening, is brown in 12 to 30 days, and doesn't fall until November or December.
 - Tissue that keeps its supply, but loses a large vein nearby, turns sooner in autumn.
+- A bite also cuts a pixel off by coming between it and its vein, unless that leaves a way to a working vein that's as short as in spring.
+- Tissue that's still fed, but that no uneaten tissue joins to a rib, counts as the most remote.
 - A bite shows in the picture of its own date. It severs any vein whose center line it reaches, the stalk included. One that misses the leaf does nothing.
 - A piece that's bitten free stays in the picture, and browns.
 - Veins keep the thickness that they had in spring. They're in the same places at any `--size`.

@@ -92,10 +92,9 @@ fn Leaf.take_todays_bites(edit self) {
   is_working = @working_veins()
   survey = Survey(@veins, is_working, @grid, @is_open)
   for edit pixel in @pixels {
-    reading = survey.at(pixel.cell)
-    is_way_clear = reading is some(now) and now.gap <= pixel.gap
+    is_way_clear = survey.gap(pixel.cell) is some(gap) and gap <= pixel.gap
     left = supply(@is_open[pixel.cell], is_working[pixel.feeder], is_way_clear)
-    pixel.tissue = pixel.tissue.harmed(left, remoteness(reading, @farthest))
+    pixel.tissue = pixel.tissue.harmed(left, remoteness(survey.at(pixel.cell), @farthest))
   }
 }
 

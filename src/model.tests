@@ -120,3 +120,8 @@ test "and with bites out of order, two on one day, and on the first and last day
   days = [0, day_of(10, 2), day_of(10, 2), day_of(10, 20), 365]
   expect_as_modeled(each(Shape.oval, Shape.heart, Shape.star, Shape.spiral), bites, days)
 }
+
+test "a vein that's whole still feeds a lobe whose neck has been eaten around it" {
+  bites: List<Bite> = [Bite(10, point(0.2249336264969209, 0.1149919927845306), 0.0317106051409371)]
+  expect_as_modeled(:dumbbell, bites, [10])
+}

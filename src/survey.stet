@@ -43,5 +43,9 @@ pub fn Survey.at(self, cell: Cell) -> Reading? {
   }
 
   any_vein = @by_gauge[Int(Gauge.any_vein)]
-  Reading { nearest: try any_vein.nearest(cell), gap: try any_vein.at(cell), weighted_sum }
+  Reading { nearest: try any_vein.nearest(cell), gap: try @gap(cell), weighted_sum }
 }
+
+// The distance to the nearest working vein of any kind. A cell can have one and no Reading, since a
+// vein can pass where no tissue is left.
+pub fn Survey.gap(self, cell: Cell) -> Int? { @by_gauge[Int(Gauge.any_vein)].at(cell) }

@@ -27,5 +27,6 @@
 - A piece that's bitten free stays in the picture, and browns.
 - Veins keep the thickness that they had in spring. They're in the same places at any `--size`.
 - The blade's pixels are those inside the outline and those that it passes through. An outline that crosses itself is filled by the even-odd rule. The stalk's own pixels aren't counted.
+- Veins turn and brown with the tissue that they run through. The stalk, and any vein that overhangs the blade, does so with the freshest tissue, so it's alive while it feeds any.
 - A thin rim in the lace's color runs around the blade and the stalk all year.
 - The same design always gives the same pictures.

@@ -142,7 +142,12 @@ pub fn Leaf.first_pixel_from(self, cell: Cell) -> Int {
   @pixels.partition_point(pixel => pixel.cell < cell)
 }
 
-// The tissue where the stalk joins the blade.
-pub fn Leaf.base_tissue(self) -> Tissue {
-  @pixels[@first_pixel_from(@grid.cell_at(@outline.base))].tissue
+// The stalk turns with the freshest tissue, so it's alive for as long as it feeds any.
+pub fn Leaf.freshest_tissue(self) -> Tissue {
+  claim every pixel in @pixels { Int(result.stage()) <= Int(pixel.tissue.stage()) }
+  claim result.stage().is_alive == @pixels.any(pixel => pixel.tissue.stage().is_alive)
+
+  freshest = @pixels.min_by(pixel => (Int(pixel.tissue.stage()), pixel.tissue.wear()))
+    else panic("a blade has pixels")
+  freshest.tissue
 }

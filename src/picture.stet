@@ -88,7 +88,7 @@ pub fn ppm(leaf: Leaf, lines: Linework, palette: Palette) -> List<u8> {
     lines,
     palette,
     wounds: Wounds(leaf),
-    stalk_color: palette.vein_color(leaf.base_tissue()),
+    stalk_color: palette.vein_color(leaf.freshest_tissue()),
   }
 
   header = "P6\n{grid.width} {grid.height}\n255\n"

@@ -1,6 +1,7 @@
 import colors
 import ./bites { Bite }
-import ./calendar { day_of }
+import ./calendar { Day, day_of }
+import ./geometry { distance }
 import ./shapes { Shape }
 
 fn colors_of(leaf: Leaf, lines: Linework, palette: Palette) -> List<colors.Color> {
@@ -57,4 +58,69 @@ test "a bite leaves a hole from its day on, even in the lace" {
   leaf.advance_to(each(day_of(5, 31), day_of(6, 1), day_of(12, 21)))
   color = colors_of(leaf, lines, Palette {})[leaf.grid.cell_at(center)]
   expect (color == Palette {}.background) == (leaf.day >= day_of(6, 1))
+}
+
+const black = colors.rgb(0, 0, 0)
+
+// Only living veins have any blue, and only the lace has any red.
+const vein_inks = Palette {
+  spring: black,
+  summer: black,
+  gold: black,
+  red: black,
+  brown: black,
+  vein: colors.rgb(0, 0, 255),
+  lace: colors.rgb(255, 0, 0),
+  background: black,
+}
+
+test "veins brown with their tissue, so a dead lobe has no living ones" {
+  center = point(Shape.oval.outline().base.x, 0.4)
+  var leaf = Shape.oval.leaf(200, [Bite(day_of(6, 1), center, 0.03)])
+  lines = Linework(leaf)
+  leaf.advance_to(day_of(7, 15))
+  picture = colors_of(leaf, lines, vein_inks)
+  on_veins = leaf.pixels.filter(pixel => {
+    lines.veins[pixel.cell] > 0
+      and lines.rim[pixel.cell] == 0
+      and distance(leaf.grid.center(pixel.cell), center) > 0.05
+  })
+
+  for pixel in on_veins {
+    cover = lines.veins[pixel.cell]
+    expect picture[pixel.cell]
+      == if pixel.tissue.is_fed() { colors.rgb(0, 0, cover) } else { colors.rgb(cover, 0, 0) }
+  }
+
+  expect 100 < on_veins.count(pixel => pixel.tissue.is_fed()) < on_veins.size - 100
+}
+
+// The color halfway along the stalk.
+fn stalk_color_on(take leaf: Leaf, day: Day) -> colors.Color {
+  lines = Linework(leaf)
+  leaf.advance_to(day)
+  base = leaf.veins.nodes.find_where(node => node.at == leaf.outline.base) else panic("no stalk")
+  colors_of(leaf, lines, vein_inks)[leaf.grid.cell_at(leaf.veins.nodes[base / 2].at)]
+}
+
+test "the stalk is green until the ribs turn, and is lace once they've died" {
+  leaf = Shape.oval.leaf(200)
+  expect stalk_color_on(leaf, each(0, day_of(7, 15), day_of(10, 10))) == vein_inks.vein
+  expect 0 < stalk_color_on(leaf, day_of(11, 1)).red() < 255
+  expect stalk_color_on(leaf, day_of(11, 20)) == vein_inks.lace
+}
+
+test "a stalk that's bitten through browns in summer" {
+  leaf = Shape.oval.leaf(200, [Bite(day_of(6, 1), Shape.oval.outline().foot, 0.02)])
+  expect stalk_color_on(leaf, day_of(5, 31)) == vein_inks.vein
+  expect stalk_color_on(leaf, day_of(7, 1)) == vein_inks.lace
+}
+
+test "the stalk stays green while it feeds the leaf, even if the pixel where it joins is eaten" {
+  unbitten = Shape.oval.leaf(200)
+  joint = unbitten.grid.center(unbitten.grid.cell_at(unbitten.outline.base))
+  var leaf = Shape.oval.leaf(200, [Bite(0, joint, 1e-5)])
+  expect stalk_color_on(leaf, day_of(7, 15)) == vein_inks.vein
+  leaf.advance_to(day_of(7, 15))
+  expect leaf.count(:gone) == 1 and leaf.loads()[stalk] > leaf.pixels.size / 2
 }

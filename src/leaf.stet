@@ -124,6 +124,10 @@ spec fn never_revives(before: [Pixel], after: [Pixel]) -> Bool {
 pub fn Leaf.loads(self) -> List<Size> {
   claim result.size == @veins.nodes.size
   claim result[stalk] == @pixels.count(pixel => pixel.tissue.is_fed())
+  claim every id in 0..@veins.nodes.size {
+    result[id]
+      == @pixels.count(pixel => pixel.tissue.is_fed() and @veins.passes_through(pixel.feeder, id))
+  }
 
   var feeders = List<NodeId>()
   for pixel in @pixels {

@@ -17,6 +17,8 @@ pub type Linework { veins: List<u8>, shadows: List<u8>, rim: List<u8> }
 
 // Veins get their thickness from the leaf in spring, and keep it when their load falls.
 pub fn Linework.new(leaf: Leaf) -> Linework {
+  proved require leaf.pixels.all(pixel => pixel.tissue.is_fed())
+
   grid = leaf.grid
   blank = List.filled(grid.size(), u8(0))
   var lines = Linework { veins: blank, shadows: blank, rim: blank }

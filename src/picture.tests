@@ -2,7 +2,7 @@ import colors
 import ./bites { Bite }
 import ./calendar { Day, day_of }
 import ./geometry { distance }
-import ./shapes { Shape }
+import ./shapes { Shape, one_rib_leaf, way_to_stalk }
 
 fn colors_of(leaf: Leaf, lines: Linework, palette: Palette) -> List<colors.Color> {
   header = "P6\n{leaf.grid.width} {leaf.grid.height}\n255\n"
@@ -49,6 +49,51 @@ test "the midrib thickens toward the stalk" {
   lines = Linework(leaf)
   widths = [0.15, 0.4, 0.7, 0.82].map(y => midrib_width(leaf, lines, y))
   expect widths.is_sorted() and widths[3] > 2 * widths[0] > 0
+}
+
+test "a vein that feeds more is thicker" (pixels: u16, more: u16) {
+  expect 0 < vein_radius(F64(pixels) / 1e5) < vein_radius((F64(pixels) + F64(more) + 1) / 1e5)
+}
+
+test "a lone rib is as wide as the area beyond it calls for, at any size" {
+  leaf = one_rib_leaf(each(300, 900))
+  lines = Linework(leaf)
+  side = leaf.outline.length_on_page(100)
+  for y in [10.0, 30, 60, 90] {
+    middle = leaf.grid.cell_at(leaf.outline.place_on_page(point(50, y)))
+    drawn = F64(lines.veins[middle - 20..middle + 20].sum(level => Int(level))) / 255
+    wanted = 2 * vein_radius(side * side * y / 100) * leaf.grid.scale
+    expect 0.96 * wanted < drawn < 1.04 * wanted
+  }
+}
+
+// In pixels. This counts each vein's load by following every pixel down to the stalk.
+fn radii_by_counting(leaf: Leaf) -> List<F64> {
+  var loads = List.filled(leaf.veins.nodes.size, 0)
+  for pixel in leaf.pixels {
+    for id in way_to_stalk(leaf.veins, pixel.feeder) { loads[id] += 1 }
+  }
+
+  loads.map(load => vein_radius(F64(load) / leaf.grid.scale.powi(2)) * leaf.grid.scale)
+}
+
+test "every vein is drawn as thick as the pixels that it feeds make it" {
+  leaf = each(Shape.all).leaf(240)
+  (grid, lines) = (leaf.grid, Linework(leaf))
+  var wanted = List.filled(grid.size(), 0.0)
+  for id, radius in radii_by_counting(leaf) {
+    piece = leaf.veins.piece(id)
+    for cell in grid.cells_within(Bounds.around([piece.from, piece.to]).padded(0.03)) {
+      depth = radius - piece.distance_to(grid.center(cell)) * grid.scale
+      wanted[cell] = max(wanted[cell], min(depth + 0.5, min(2 * radius, 1)))
+    }
+  }
+
+  // The rim may hide some of a vein.
+  for cell, cover in lines.veins {
+    excess = F64(cover) - 255 * wanted[cell]
+    expect -1 - F64(lines.rim[cell]) < excess < 1
+  }
 }
 
 test "a bite leaves a hole from its day on, even in the lace" {

@@ -72,12 +72,22 @@ spec fn Veins.is_whole_to_stalk(self, is_severed: [Bool], id: Int) -> Bool {
   not is_severed[id] and (id == stalk or @is_whole_to_stalk(is_severed, @nodes[id].parent))
 }
 
+// Whether sap on its way from the stalk to `feeder` passes through the node `id`.
+pub spec fn Veins.passes_through(self, feeder: Int, id: Int) -> Bool {
+  decreases max(feeder, 0)
+
+  feeder == id or (stalk < feeder < @nodes.size and @passes_through(@nodes[feeder].parent, id))
+}
+
 // Returns each node's load: the count of pixels that it feeds, by itself or through the veins
 // beyond it. `feeders` has, for each pixel that's being fed, the node that it draws from.
 pub fn Veins.loads(self, feeders: [NodeId]) -> List<Size> {
   require every feeder in feeders { feeder < @nodes.size }
   claim result.size == @nodes.size
   claim result[stalk] == feeders.size
+  claim every id in 0..@nodes.size {
+    result[id] == feeders.count(feeder => @passes_through(feeder, id))
+  }
 
   // No vein carries more than the one that it draws from.
   claim every id in 1..@nodes.size { result[id] <= result[@nodes[id].parent] }
@@ -85,6 +95,9 @@ pub fn Veins.loads(self, feeders: [NodeId]) -> List<Size> {
   var loads: List<Size> = List.filled(@nodes.size, 0)
   for counted, feeder in feeders {
     invariant loads.size == @nodes.size and loads.sum() == counted
+    invariant every node in 0..@nodes.size {
+      loads[node] == feeders[..counted].count(each => @has_reached(each, node, @nodes.size))
+    }
 
     loads[feeder] += 1
   }
@@ -92,9 +105,54 @@ pub fn Veins.loads(self, feeders: [NodeId]) -> List<Size> {
   for id in reverse 1..@nodes.size {
     invariant loads.size == @nodes.size and loads[..id].sum() == feeders.size
     invariant every done in id..@nodes.size { loads[done] <= loads[@nodes[done].parent] }
+    invariant every node in 0..@nodes.size {
+      loads[node] == feeders.count(feeder => @has_reached(feeder, node, id))
+    }
 
+    proof passing_on(self, feeders, id)
     loads[@nodes[id].parent] += loads[id]
   }
 
   loads
+}
+
+// Whether a pixel has been counted at `id`, once the nodes from `first` on have passed on their
+// loads.
+spec fn Veins.has_reached(self, feeder: Int, id: Int, first: Int) -> Bool {
+  claim if result { id <= feeder }
+  claim if first == 1 { result == @passes_through(feeder, id) }
+  decreases max(feeder, 0)
+
+  feeder == id
+    or (max(first, 1) <= feeder < @nodes.size and @has_reached(@nodes[feeder].parent, id, first))
+}
+
+// When a node passes on its load, its parent gains just those pixels, and no other node gains any.
+proof fn passing_on(veins: Veins, feeders: [NodeId], id: Int) {
+  require stalk < id < veins.nodes.size
+
+  spec passed = feeders.count(feeder => veins.has_reached(feeder, id, id + 1))
+  claim every node in 0..veins.nodes.size {
+    feeders.count(feeder => veins.has_reached(feeder, node, id))
+      == feeders.count(feeder => veins.has_reached(feeder, node, id + 1))
+        + if node == veins.nodes[id].parent { passed } else { 0 }
+  } by {
+    prove every feeder in feeders {
+      Int(veins.has_reached(feeder, node, id))
+        == Int(veins.has_reached(feeder, node, id + 1))
+          + Int(node == veins.nodes[id].parent and veins.has_reached(feeder, id, id + 1))
+    } by {
+      passing_on_one(veins, feeder, node, id)
+    }
+  }
+}
+
+proof fn passing_on_one(veins: Veins, feeder: Int, node: Int, id: Int) {
+  require stalk < id < veins.nodes.size
+  claim Int(veins.has_reached(feeder, node, id))
+    == Int(veins.has_reached(feeder, node, id + 1))
+      + Int(node == veins.nodes[id].parent and veins.has_reached(feeder, id, id + 1))
+  decreases max(feeder, 0)
+
+  if id <= feeder < veins.nodes.size { passing_on_one(veins, veins.nodes[feeder].parent, node, id) }
 }

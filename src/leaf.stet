@@ -1,10 +1,15 @@
 // One leaf on one day: its veins, and the tissue of each pixel of its blade.
+part leaf_rules
+
 import ./bites { Bite }
 import ./calendar { Day }
 import ./grid { Cell, Grid, Resolution }
 import ./outline { Outline }
 import ./survey { Reading, Survey }
-import ./tissue { Remoteness, Stage, Supply, Tissue, max_remoteness }
+import ./tissue {
+  Remoteness, Stage, Supply, Tissue, autumn, max_remoteness, midwinter, on_schedule,
+  worn_tissue_stays_ahead,
+}
 import ./veins { NodeId, Veins, stalk }
 
 // A pixel draws all year from the vein that's nearest in spring, which is `gap` away.
@@ -16,11 +21,36 @@ pub type Leaf {
   pub readonly grid: Grid,
   pub readonly pixels: List<Pixel>,  // in the order of their cells
   pub readonly day: Day = 0,
-  pub readonly past_bites: List<Bite> = [],
-  coming_bites: List<Bite>,
+  pub readonly bites: List<Bite>,  // all of the year's, in any order
+  last_bitten: Int = -1,  // the day of the latest bites that have been taken, if any
   is_open: List<Bool>,  // whether each cell is in the blade and uneaten
-  farthest: Int,        // the greatest weighted sum of distances, before any bite
+  farthest: Int,  // the greatest weighted sum of distances, before any bite
+  spring_remoteness: ProofOnly<List<Remoteness>>,  // by pixel
 }
+  // No bite has been taken early, and none has been passed over.
+  claim -1 <= @last_bitten <= @day
+  claim every bite in @bites { bite.day <= @last_bitten or bite.day >= @day }
+  claim @last_bitten < 0 or any bite in @bites { bite.day == @last_bitten }
+
+  // Until the first bite, each pixel follows its schedule exactly, and no bite sets it back.
+  claim @spring_remoteness.size == @pixels.size
+  claim every i, pixel in @pixels {
+    @last_bitten >= 0 or pixel.tissue == on_schedule(@spring_remoteness[i], @day)
+  }
+  claim every i, pixel in @pixels {
+    pixel.tissue.is_as_worn_as(on_schedule(@spring_remoteness[i], @day))
+  }
+
+  // A bite before autumn just moves the tissue that it leaves fed to another schedule.
+  claim every pixel in @pixels {
+    if pixel.tissue.supply is :intact and @last_bitten <= autumn {
+      pixel.tissue == on_schedule(pixel.tissue.remoteness, @day)
+    }
+  }
+
+pub fn Leaf.has_taken(self, bite: Bite) -> Bool { bite.day <= @last_bitten }
+
+pub fn Leaf.past_bites(self) -> List<Bite> { @bites.filter(bite => @has_taken(bite)) }
 
 // Makes the leaf as it is on the first morning of spring, before any of its bites.
 pub fn Leaf.new(
@@ -30,6 +60,10 @@ pub fn Leaf.new(
   resolution: Resolution,
 ) -> Leaf {
   claim result.pixels.all(pixel => pixel.tissue.is_fed())
+  claim result.day == 0
+    and identical(result.bites, old bites)
+    and identical(result.veins, old veins)
+  claim every bite in result.bites { not result.has_taken(bite) }
 
   grid = Grid(outline, resolution)
   blade = grid.blade(outline)
@@ -47,7 +81,17 @@ pub fn Leaf.new(
     pixels.push(Pixel { cell, feeder: reading.nearest, gap: u32(reading.gap), tissue })
   }
 
-  Leaf { outline, veins, grid, pixels, coming_bites: bites, is_open: blade, farthest }
+  spec spring = pixels.map(pixel => pixel.tissue.remoteness)
+  Leaf {
+    outline,
+    veins,
+    grid,
+    pixels,
+    bites,
+    is_open: blade,
+    farthest,
+    spring_remoteness: proof_only(spring),
+  }
 }
 
 // The scale ends at the unbitten leaf's farthest pixel, so that any shape has a whole autumn.
@@ -59,10 +103,11 @@ fn remoteness(reading: Reading?, farthest: Int) -> Remoteness {
 // Lets time pass, and takes each bite on its own day.
 pub fn Leaf.advance_to(edit self, day: Day) {
   require day >= @day
-  claim @day == day and identical(@veins, old @veins)
+  claim @day == day and @is_same_leaf_as(old self)
+  claim every bite in @bites { @has_taken(bite) == (bite.day <= day) }
   claim never_revives(old @pixels, @pixels)
 
-  while @coming_bites.map(bite => bite.day).min() is some(next) and next <= day {
+  while @next_bite_day() is some(next) and next <= day {
     @age_to(next)
     @take_todays_bites()
   }
@@ -70,10 +115,23 @@ pub fn Leaf.advance_to(edit self, day: Day) {
   @age_to(day)
 }
 
+fn Leaf.next_bite_day(self) -> Day? {
+  @bites.map(bite => bite.day).filter(day => day > @last_bitten).min()
+}
+
 fn Leaf.age_to(edit self, day: Day) {
+  require day >= @day
+  proved require every bite in @bites { @has_taken(bite) or bite.day >= day }
+  claim @day == day and @last_bitten == old @last_bitten and @is_same_leaf_as(old self)
   claim never_revives(old @pixels, @pixels)
   claim every i in 0..@pixels.size {
     @pixels[i].tissue == (old @pixels)[i].tissue.aged(old @day, day)
+  }
+
+  prove every i, pixel in @pixels {
+    pixel.tissue.aged(@day, day).is_as_worn_as(on_schedule(@spring_remoteness[i], day))
+  } by {
+    worn_tissue_stays_ahead(pixel.tissue, @spring_remoteness[i], @day, day)
   }
 
   for edit pixel in @pixels { pixel.tissue = pixel.tissue.aged(@day, day) }
@@ -81,15 +139,17 @@ fn Leaf.age_to(edit self, day: Day) {
 }
 
 fn Leaf.take_todays_bites(edit self) {
+  proved require any bite in @bites { bite.day == @day }
+  claim @day == old @day and @last_bitten == @day and @is_same_leaf_as(old self)
   claim never_revives(old @pixels, @pixels)
 
-  for bite in @coming_bites.filter(bite => bite.day == @day) {
+  for bite in @bites {
+    if bite.day != @day { continue }
     for cell in bite.cells(@grid) { @is_open[cell] = false }
-    @past_bites.push(bite)
   }
 
-  @coming_bites.retain(bite => bite.day != @day)
-  is_working = @working_veins()
+  @last_bitten = @day
+  is_working = working_veins(@veins, @bites, @day)
   survey = Survey(@veins, is_working, @grid, @is_open)
   for edit pixel in @pixels {
     is_way_clear = survey.gap(pixel.cell) is some(gap) and gap <= pixel.gap
@@ -98,10 +158,12 @@ fn Leaf.take_todays_bites(edit self) {
   }
 }
 
-fn Leaf.working_veins(self) -> List<Bool> {
-  is_severed =
-    List.filled_by(@veins.nodes.size, id => @past_bites.any(bite => bite.severs(@veins.piece(id))))
-  @veins.working(is_severed)
+fn working_veins(veins: Veins, bites: [Bite], day: Day) -> List<Bool> {
+  is_severed = List.filled_by(veins.nodes.size, id => {
+    bites.any(bite => bite.day <= day and bite.severs(veins.piece(id)))
+  })
+
+  veins.working(is_severed)
 }
 
 // A bite can cut a pixel off by severing its vein, or by coming between the two.
@@ -109,6 +171,19 @@ table supply(is_uneaten: Bool, does_feeder_work: Bool, is_way_clear: Bool) -> Su
   false | _    | _    => :eaten
   true  | true | true => :intact
   true  | _    | _    => :cut
+}
+
+// Only the day and the tissue may differ.
+spec fn Leaf.is_same_leaf_as(self, other: Leaf) -> Bool {
+  identical(@outline, other.outline)
+    and identical(@veins, other.veins)
+    and identical(@grid, other.grid)
+    and identical(@bites, other.bites)
+    and @spring_remoteness == other.spring_remoteness
+    and @pixels.size == other.pixels.size
+    and every i in 0..@pixels.size {
+      identical(@pixels[i], Pixel { ..other.pixels[i], tissue: @pixels[i].tissue })
+    }
 }
 
 // Every pixel is still in its place, none has gone back a stage, and none that was dead is alive.

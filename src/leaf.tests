@@ -130,7 +130,7 @@ test "a bite that misses the leaf changes nothing" {
 
 fn is_severed_below(leaf: Leaf, start: NodeId) -> Bool {
   var id = start
-  while not leaf.past_bites.any(bite => bite.severs(leaf.veins.piece(id))) {
+  while not leaf.past_bites().any(bite => bite.severs(leaf.veins.piece(id))) {
     if id == stalk { return false }
     id = leaf.veins.nodes[id].parent
   }
@@ -140,15 +140,14 @@ fn is_severed_below(leaf: Leaf, start: NodeId) -> Bool {
 
 fn is_in_a_hole(leaf: Leaf, cell: Cell, slack: F64) -> Bool {
   center = leaf.grid.center(cell)
-  leaf.past_bites.any(
-    bite => bite.discs.any(disc => distance(disc.center, center) < disc.radius + slack)
-  )
+  leaf.past_bites()
+    .any(bite => bite.discs.any(disc => distance(disc.center, center) < disc.radius + slack))
 }
 
 test "bites cut off just the tissue beyond them" (shape: Shape, nibbles: [Nibble; 3], day: Day) {
   var leaf = shape.leaf(bites: nibbles.map(nibble => nibble.bite()))
   leaf.advance_to(day)
-  expect leaf.past_bites.size == nibbles.count(nibble => nibble.day <= day)
+  expect leaf.past_bites().size == nibbles.count(nibble => nibble.day <= day)
   for pixel in leaf.pixels {
     if is_in_a_hole(leaf, pixel.cell, 0) {
       expect pixel.tissue.supply == :eaten

@@ -54,7 +54,7 @@ fn Wounds.new(leaf: Leaf) -> Wounds {
   grid = leaf.grid
   blank = List.filled(grid.size(), u8(0))
   var wounds = Wounds { holes: blank, scars: blank, stains: blank }
-  for disc in leaf.past_bites.flat_map(bite => bite.discs) {
+  for disc in leaf.past_bites().flat_map(bite => bite.discs) {
     dot = Segment { from: disc.center, to: disc.center }
     stroke(edit wounds.holes, grid, dot, disc.radius)
     stroke(edit wounds.scars, grid, dot, disc.radius + 2 * edging_radius(grid))

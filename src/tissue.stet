@@ -19,7 +19,7 @@ pub const falling_age = 111 * base_pace
 type Age = u32 where it <= falling_age
 
 // From this day on, only the veins are left.
-const midwinter: Day = day_of(12, 21)
+pub const midwinter: Day = day_of(12, 21)
 
 // In the order that tissue goes through them.
 pub table Stage | is_alive: Bool {
@@ -90,6 +90,31 @@ pub fn Tissue.harmed(self, supply: Supply, remoteness: Remoteness) -> Tissue {
     supply: if Int(supply) > Int(@supply) { supply } else { @supply },
     remoteness: max(remoteness, @remoteness),
   }
+}
+
+// Tissue that has had this remoteness all year, and has never been cut off.
+pub spec fn on_schedule(remoteness: Remoteness, day: Day) -> Tissue {
+  Tissue(remoteness).aged(0, day)
+}
+
+// Whether this tissue is no better off than the other, now or on any later day.
+pub spec fn Tissue.is_as_worn_as(self, other: Tissue) -> Bool {
+  @age >= other.age
+    and @thirst >= other.thirst
+    and @remoteness >= other.remoteness
+    and Int(@supply) >= Int(other.supply)
+}
+
+pub proof fn worn_tissue_stays_ahead(tissue: Tissue, remoteness: Remoteness, from: Day, to: Day) {
+  require from <= to, tissue.is_as_worn_as(on_schedule(remoteness, from))
+  claim tissue.aged(from, to).is_as_worn_as(on_schedule(remoteness, to))
+
+  spec spared = on_schedule(remoteness, from)
+  spec autumn_days = max(to, autumn) - max(from, autumn)
+  a_stop_on_the_way_changes_nothing(Tissue(remoteness), 0, from, to)
+  prove autumn_days * (base_pace + tissue.remoteness)
+    >= autumn_days * (base_pace + spared.remoteness)
+  prove tissue.aged(from, to).age >= spared.aged(from, to).age
 }
 
 pub proof fn cut_tissue_browns_ahead_of_schedule(

@@ -3,6 +3,7 @@ import random
 import ./calendar { Day }
 import ./geometry { Bounds, Point, Segment, distance, heading }
 import ./grid { Cell, Grid }
+import ./veins { Veins }
 
 const nibbles = 9
 
@@ -29,6 +30,29 @@ pub fn Bite.new(day: Day, center: Point, radius: F64) -> Bite {
 pub fn Bite.severs(self, piece: Segment) -> Bool {
   @discs.any(disc => piece.distance_to(disc.center) < disc.radius)
 }
+
+// Whether this severs any piece of vein between the stalk's foot and `feeder`.
+pub spec fn Bite.cuts_off(self, veins: Veins, feeder: Int) -> Bool {
+  any id in 0..veins.nodes.size {
+    veins.passes_through(feeder, id) and @severs(veins.piece(id))
+  }
+}
+
+// Closes the cells of the hole.
+pub fn Bite.eat(self, edit is_open: [Bool], grid: Grid) {
+  claim every cell in 0..is_open.size {
+    is_open[cell] == ((old is_open)[cell] and not @eats(grid, cell))
+  }
+
+  for cell in @cells(grid) { is_open[cell] = false }
+}
+
+pub spec fn Bite.eats(self, grid: Grid, cell: Cell) -> Bool {
+  @known_cells(grid) is some(cells) and cells.has(cell)
+}
+
+// To a proof, this is none if `cells` doesn't return, which lets a type's claim call it.
+fn Bite.known_cells(self, grid: Grid) -> List<Cell>? { @cells(grid) }
 
 // The cells whose centers are in the hole. A cell may be listed more than once.
 pub fn Bite.cells(self, grid: Grid) -> List<Cell> {

@@ -27,6 +27,9 @@ pub type Leaf {
   farthest: Int,  // the greatest weighted sum of distances, before any bite
   spring_remoteness: ProofOnly<List<Remoteness>>,  // by pixel
 }
+  // No pixel is counted twice.
+  claim every i in 1..@pixels.size { @pixels[i - 1].cell < @pixels[i].cell }
+
   // No bite has been taken early, and none has been passed over.
   claim -1 <= @last_bitten <= @day
   claim every bite in @bites { bite.day <= @last_bitten or bite.day >= @day }
@@ -48,6 +51,32 @@ pub type Leaf {
     }
   }
 
+  // A pixel is eaten exactly when it's in the hole of a bite that has been taken.
+  claim every pixel in @pixels {
+    (pixel.tissue.supply is :eaten) == is_in_a_hole(pixel.cell, @grid, @bites, @last_bitten)
+  }
+  claim every pixel in @pixels {
+    @is_open.get(pixel.cell) == (pixel.tissue.supply is not :eaten)
+  }
+
+  // What's beyond a severed vein has been drying since the day of that bite.
+  claim every pixel in @pixels {
+    every bite in @bites {
+      if bite.day <= @last_bitten and bite.cuts_off(@veins, pixel.feeder) {
+        pixel.tissue.has_dried_for(@day - bite.day)
+      }
+    }
+  }
+
+  // However else a pixel was cut off, it has been drying at least since the latest bite.
+  claim every pixel in @pixels {
+    pixel.tissue.supply is :intact or pixel.tissue.has_dried_for(@day - @last_bitten)
+  }
+
+spec fn is_in_a_hole(cell: Cell, grid: Grid, bites: [Bite], day: Int) -> Bool {
+  any bite in bites { bite.day <= day and bite.eats(grid, cell) }
+}
+
 pub fn Leaf.has_taken(self, bite: Bite) -> Bool { bite.day <= @last_bitten }
 
 pub fn Leaf.past_bites(self) -> List<Bite> { @bites.filter(bite => @has_taken(bite)) }
@@ -60,6 +89,7 @@ pub fn Leaf.new(
   resolution: Resolution,
 ) -> Leaf {
   claim result.pixels.all(pixel => pixel.tissue.is_fed())
+  claim result.pixels.size == result.grid.blade(result.outline).count(is_blade => is_blade)
   claim result.day == 0
     and identical(result.bites, old bites)
     and identical(result.veins, old veins)
@@ -107,7 +137,16 @@ pub fn Leaf.advance_to(edit self, day: Day) {
   claim every bite in @bites { @has_taken(bite) == (bite.day <= day) }
   claim never_revives(old @pixels, @pixels)
 
+  // Tissue that was cut off already dries on every one of these days, whatever bites follow.
+  claim every i, was in old @pixels {
+    was.tissue.supply is :intact or @pixels[i].tissue.has_dried_for(day - old @day)
+  }
+
   while @next_bite_day() is some(next) and next <= day {
+    invariant every i, was in old @pixels {
+      was.tissue.supply is :intact or @pixels[i].tissue.has_dried_for(@day - old @day)
+    }
+
     @age_to(next)
     @take_todays_bites()
   }
@@ -142,12 +181,9 @@ fn Leaf.take_todays_bites(edit self) {
   proved require any bite in @bites { bite.day == @day }
   claim @day == old @day and @last_bitten == @day and @is_same_leaf_as(old self)
   claim never_revives(old @pixels, @pixels)
+  claim every i, was in old @pixels { @pixels[i].tissue.is_as_worn_as(was.tissue) }
 
-  for bite in @bites {
-    if bite.day != @day { continue }
-    for cell in bite.cells(@grid) { @is_open[cell] = false }
-  }
-
+  eat_holes(edit @is_open, @grid, @bites, @day)
   @last_bitten = @day
   is_working = working_veins(@veins, @bites, @day)
   survey = Survey(@veins, is_working, @grid, @is_open)
@@ -158,7 +194,30 @@ fn Leaf.take_todays_bites(edit self) {
   }
 }
 
+fn eat_holes(edit is_open: [Bool], grid: Grid, bites: [Bite], day: Day) {
+  claim every cell in 0..is_open.size {
+    is_open[cell]
+      == ((old is_open)[cell]
+        and every bite in bites { bite.day != day or not bite.eats(grid, cell) })
+  }
+
+  for at, bite in bites {
+    invariant every cell in 0..is_open.size {
+      is_open[cell]
+        == ((old is_open)[cell]
+          and every done in bites[..at] { done.day != day or not done.eats(grid, cell) })
+    }
+
+    if bite.day == day { bite.eat(edit is_open, grid) }
+  }
+}
+
 fn working_veins(veins: Veins, bites: [Bite], day: Day) -> List<Bool> {
+  claim result.size == veins.nodes.size
+  claim every id in 0..veins.nodes.size {
+    result[id] == every bite in bites { bite.day > day or not bite.cuts_off(veins, id) }
+  }
+
   is_severed = List.filled_by(veins.nodes.size, id => {
     bites.any(bite => bite.day <= day and bite.severs(veins.piece(id)))
   })

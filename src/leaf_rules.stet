@@ -27,3 +27,33 @@ pub proof fn the_year_runs_from_green_to_gone(leaf: Leaf, i: Size) {
   // No bite makes any tissue last longer.
   claim Int(now.stage()) >= Int(on_schedule(leaf.spring_remoteness[i], leaf.day).stage())
 }
+
+pub proof fn a_fed_pixel_has_a_whole_vein_and_is_in_no_hole(leaf: Leaf, i: Size, b: Size) {
+  require i < leaf.pixels.size, leaf.pixels[i].tissue.is_fed()
+  require b < leaf.bites.size, leaf.has_taken(leaf.bites[b])
+  claim not leaf.bites[b].eats(leaf.grid, leaf.pixels[i].cell)
+  claim not leaf.bites[b].cuts_off(leaf.veins, leaf.pixels[i].feeder)
+}
+
+pub proof fn tissue_beyond_a_severed_vein_browns_early(leaf: Leaf, i: Size, b: Size) {
+  require i < leaf.pixels.size, b < leaf.bites.size, leaf.bites[b].day < leaf.day
+  require leaf.bites[b].cuts_off(leaf.veins, leaf.pixels[i].feeder)
+  claim leaf.is_dying_early(i, leaf.bites[b].day)
+}
+
+// This covers tissue whose vein is whole, but lies on the other side of a hole.
+pub proof fn any_cut_off_tissue_browns_early(leaf: Leaf, i: Size) {
+  require i < leaf.pixels.size, leaf.pixels[i].tissue.supply is :cut, leaf.last_bitten < leaf.day
+  claim leaf.is_dying_early(i, leaf.last_bitten)
+}
+
+// The pixel is further gone than in an unbitten leaf. It's dead 30 days after the bite, and by the
+// day before it would have died.
+spec fn Leaf.is_dying_early(self, i: Size, bitten: Int) -> Bool {
+  require i < @pixels.size
+
+  now = @pixels[i].tissue
+  is_due_tomorrow = @day < 365 and not on_schedule(@spring_remoteness[i], @day + 1).stage().is_alive
+  now.wear() > on_schedule(@spring_remoteness[i], @day).wear()
+    and if @day >= bitten + 30 or is_due_tomorrow { not now.stage().is_alive } else { true }
+}

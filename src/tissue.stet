@@ -105,6 +105,11 @@ pub spec fn Tissue.is_as_worn_as(self, other: Tissue) -> Bool {
     and Int(@supply) >= Int(other.supply)
 }
 
+// Whether this tissue is cut off, and is at least as dry as so many days make tissue on a rib.
+pub spec fn Tissue.has_dried_for(self, days: Int) -> Bool {
+  @supply is not :intact and @thirst >= min(days, days_to_dry) * (dying_age / days_to_dry)
+}
+
 pub proof fn worn_tissue_stays_ahead(tissue: Tissue, remoteness: Remoteness, from: Day, to: Day) {
   require from <= to, tissue.is_as_worn_as(on_schedule(remoteness, from))
   claim tissue.aged(from, to).is_as_worn_as(on_schedule(remoteness, to))

@@ -32,6 +32,9 @@ pub fn Veins.sprout(edit self, node: Node) -> NodeId {
 
 // The piece of vein from a node's parent to the node.
 pub fn Veins.piece(self, id: NodeId) -> Segment {
+  require id < @nodes.size
+  claim never panics
+
   Segment { from: @nodes[@nodes[id].parent].at, to: @nodes[id].at }
 }
 
@@ -67,6 +70,8 @@ pub fn Veins.working(self, is_severed: [Bool]) -> List<Bool> {
 
 spec fn Veins.is_whole_to_stalk(self, is_severed: [Bool], id: Int) -> Bool {
   require is_severed.size == @nodes.size, 0 <= id < @nodes.size
+  claim result
+    == every node in 0..@nodes.size { not (@passes_through(id, node) and is_severed[node]) }
   decreases id
 
   not is_severed[id] and (id == stalk or @is_whole_to_stalk(is_severed, @nodes[id].parent))

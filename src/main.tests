@@ -54,6 +54,24 @@ test "a bite is placed in the outline's own units" with scenarios {
   })
 }
 
+test "each file shows the designer's leaf on its own date, with the veins of spring"
+    with scenarios {
+  fields = kite
+    + `, "fineness": 12, "colors": {"gold": "orange"}, `
+    + `"bites": [{"date": "03-01", "x": 50, "y": 40, "radius": 4}]`
+  chosen = design.parse("\{{fields}}")
+  spring = Leaf(chosen.outline, growth.grow(chosen.outline, 12), chosen.bites, 120)
+  with_design(fields, () => {
+    expect run_command("design 10-15 03-01 07-01 -o year --size 120").exit_code == 0
+    for day in [day_of(3, 1), day_of(7, 1), day_of(10, 15)] {
+      var dated = copy spring
+      dated.advance_to(day)
+      expect saved("year/{Date { day }}.ppm")
+        == picture.ppm(dated, Linework(spring), chosen.palette)
+    }
+  })
+}
+
 fn bitten_kite(radius: Str) -> Text {
   kite + `, "bites": [{"date": "05-02", "x": 0, "y": 0, "radius": ` + radius + `}]`
 }

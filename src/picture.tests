@@ -169,3 +169,65 @@ test "the stalk stays green while it feeds the leaf, even if the pixel where it 
   leaf.advance_to(day_of(7, 15))
   expect leaf.count(:gone) == 1 and leaf.loads()[stalk] > leaf.pixels.size / 2
 }
+
+fn to_color(mix: Rgb) -> colors.Color { colors.rgb(to_byte(mix.r), to_byte(mix.g), to_byte(mix.b)) }
+
+test "between the veins, each pixel shows its own tissue on that day" {
+  center = point(Shape.oval.outline().base.x, 0.4)
+  var leaf = Shape.oval.leaf(150, [Bite(day_of(4, 20), center, 0.03)])
+  (lines, palette) = (Linework(leaf), Palette {})
+  leaf.advance_to(each(day_of(4, 28), day_of(7, 15), day_of(10, 5), day_of(11, 10)))
+  picture = colors_of(leaf, lines, palette)
+  bare = leaf.pixels.filter(pixel => {
+    [lines.veins[pixel.cell], lines.shadows[pixel.cell], lines.rim[pixel.cell]] == [0, 0, 0]
+      and distance(leaf.grid.center(pixel.cell), center) > 0.05
+  })
+
+  expect bare.size > leaf.pixels.size / 2
+  for pixel in bare {
+    shade = mottle(leaf.grid.center(pixel.cell))
+    expect picture[pixel.cell] == to_color(palette.tissue_color(pixel.tissue, leaf.day, shade))
+  }
+}
+
+test "in winter nothing is left between the veins, not even their shadows" {
+  var leaf = Shape.star.leaf(200)
+  lines = Linework(leaf)
+  leaf.advance_to(day_of(12, 21))
+  for cell, color in colors_of(leaf, lines, Palette {}) {
+    if lines.veins[cell] == 0 and lines.rim[cell] == 0 { expect color == Palette {}.background }
+  }
+}
+
+test "the hole that's painted is the one that was eaten" {
+  bite = Bite(0, point(Shape.oval.outline().base.x, 0.4), 0.1)
+  var leaf = Shape.oval.leaf(200, [bite])
+  lines = Linework(leaf)
+  leaf.advance_to(0)
+  picture = colors_of(leaf, lines, Palette {})
+  for pixel in leaf.pixels.filter(pixel => lines.rim[pixel.cell] == 0) {
+    place = leaf.grid.center(pixel.cell)
+    is_deep = bite.discs.any(disc => distance(disc.center, place) < disc.radius - 0.5 / 200)
+    if is_deep { expect picture[pixel.cell] == Palette {}.background }
+    if pixel.tissue.supply is not :eaten { expect picture[pixel.cell] != Palette {}.background }
+  }
+}
+
+test "a rim of lace runs around the blade and the stalk, and the fine veins stop at it" {
+  leaf = Shape.oval.leaf(600)
+  picture = colors_of(leaf, Linework(leaf), vein_inks)
+  for side in leaf.outline.edge {
+    if distance(side.from, leaf.outline.base) < 0.03 { continue }
+
+    // The rim's radius is 0.9 of a pixel, and the edge may pass 0.71 from this pixel's center.
+    expect picture[leaf.grid.cell_at(side.from)].red() >= 176
+  }
+
+  // Across the stalk there's lace, then living vein, and then lace again.
+  middle = leaf.grid.cell_at(leaf.outline.foot.mix(leaf.outline.base, 0.5))
+  var across = picture[middle - 20..middle + 20]
+    .filter(color => color != black)
+    .map(color => color.blue() > color.red())
+  across.dedup()
+  expect across == [false, true, false]
+}

@@ -6,14 +6,20 @@ fn covers(bite: Bite, place: Point) -> Bool {
 }
 
 // The proofs about holes go by `cells`, so this is what ties them to the hole's shape.
-test "a bite eats just the cells whose centers it covers, even at the page's edge" (
-  nibble: Nibble,
-) {
+fn expect_eats_what_it_covers(bite: Bite) {
   grid = Grid(Shape.star.outline(), 100)
-  bite = nibble.bite()
   var is_open = List.filled(grid.size(), true)
   bite.eat(edit is_open, grid)
   for cell, is_left in is_open { expect is_left != covers(bite, grid.center(cell)) }
+}
+
+test "a bite eats just the cells whose centers it covers" (nibble: Nibble) {
+  expect_eats_what_it_covers(nibble.bite())
+}
+
+test "and so does a large one, even over the page's edge" {
+  center = each(point(0.5, 0.5), point(0, 0), point(1.2, 0.9))
+  expect_eats_what_it_covers(Bite(0, center, each(0.45, 3.0)))
 }
 
 test "a hole's edge lies between 60% of its radius and all of it" (x: u8, y: u8) {

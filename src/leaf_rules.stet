@@ -17,6 +17,12 @@ pub proof fn green_leaves_the_most_remote_tissue_first(leaf: Leaf, near: Pixel, 
   tissue.remote_tissue_turns_first(near.tissue.remoteness, far.tissue.remoteness, leaf.day)
 }
 
+pub proof fn farther_tissue_is_never_less_remote(near: Reading, far: Reading, farthest: Int) {
+  require 0 <= near.weighted_sum <= far.weighted_sum
+  require farthest < 1 << 48  // It's a small multiple of distances that have 32 bits.
+  claim remoteness(near, farthest) <= remoteness(far, farthest) <= remoteness(none, farthest)
+}
+
 pub proof fn the_year_runs_from_green_to_gone(leaf: Leaf, i: Size) {
   require i < leaf.pixels.size
 

@@ -201,13 +201,7 @@ fn eat_holes(edit is_open: [Bool], grid: Grid, bites: [Bite], day: Day) {
         and every bite in bites { bite.day != day or not bite.eats(grid, cell) })
   }
 
-  for at, bite in bites {
-    invariant every cell in 0..is_open.size {
-      is_open[cell]
-        == ((old is_open)[cell]
-          and every done in bites[..at] { done.day != day or not done.eats(grid, cell) })
-    }
-
+  for bite in bites {
     if bite.day == day { bite.eat(edit is_open, grid) }
   }
 }

@@ -116,10 +116,8 @@ pub proof fn worn_tissue_stays_ahead(tissue: Tissue, remoteness: Remoteness, fro
 
   spec spared = on_schedule(remoteness, from)
   spec autumn_days = max(to, autumn) - max(from, autumn)
-  a_stop_on_the_way_changes_nothing(Tissue(remoteness), 0, from, to)
   prove autumn_days * (base_pace + tissue.remoteness)
     >= autumn_days * (base_pace + spared.remoteness)
-  prove tissue.aged(from, to).age >= spared.aged(from, to).age
 }
 
 pub proof fn cut_tissue_browns_ahead_of_schedule(

@@ -34,18 +34,25 @@ Dates are `MM-DD`, in a year that starts on March 1. With none, you get eight th
 
 ## What's proved
 
+These hold of any leaf, with any bites, on any date. They take as given each pixel's vein, its distances from the veins, and which pixels and pieces of vein a hole covers. Finding those is only tested, and the proofs stop before the painting and the printing.
+
 - Every vein leads back to the stalk, and a vein works exactly when nothing on that way is severed.
-- Every pixel of a new leaf is fed. On any date, the stalk's load is the exact count of pixels that are alive and not cut off, and no vein carries more than the one that it draws from.
-- Whatever the bites, no pixel ever goes back a stage (green, turning, brown, gone), so dead tissue never revives. The veins never move.
-- Tissue that's marked as cut off is dead within 30 days, and at least a day sooner than it would have been, unless it was due to die the next day.
-- Of two pixels in an unbitten leaf, the one with the greater remoteness is never at an earlier stage, and it ages faster in autumn. Both are green until September, and gone by December 21.
+- Every pixel of a new leaf is fed. The load of the stalk, and of every other vein, is the exact count of the pixels that draw through it and are alive and not cut off. No pixel is counted twice.
+- A date's leaf has taken every bite up to that date, and no later one. A pixel is eaten exactly when it's in one of their holes. A pixel that's fed is in none of them, and none has severed its vein anywhere on the way to the stalk.
+- No pixel ever goes back a stage (green, turning, brown, gone), so dead tissue never revives. The veins never move, and no pixel changes its vein.
+- From the day after a vein is severed, the tissue beyond it is further gone than in an unbitten leaf. It's dead within 30 days, and at least a day sooner than it would have been, unless it was due to die the next day.
+- Tissue that's cut off in any other way is dead 30 days after any date that shows it cut off. It's ahead of schedule in the same way, from the day after the latest bite.
+- Of two pixels that aren't cut off, the one with the greater remoteness is never at an earlier stage, and it ages faster in autumn. This is proved until the leaf takes a bite after September 1, which can change the order.
+- Tissue that isn't cut off is green until September, and all tissue is gone by December 21. No bite makes any of it last longer.
+- The tissue that the stalk takes its color from is alive whenever any is.
 
 ## What's only tested
 
 - Growing the veins: that they stay in the blade, serve all of it and close into a lace.
-- Finding the blade's pixels, each one's vein and remoteness, and which veins and pixels a bite cuts off.
+- Finding the blade's pixels, each one's vein and its distances, and the shape of a hole.
+- That a hole between a pixel and its vein cuts it off, that a bite cuts off nothing else, and that tissue which loses a large vein nearby turns sooner. Every pixel is compared with a slow model, in src/model.tests.
 - That a date's leaf doesn't depend on the other dates asked for, or on the order of the bites.
-- The painting: veins' thickness, that dead tissue shows no living color, and that only the lace is left in winter.
-- Reading designs and dates, and the printed counts.
+- The painting: that each vein is as thick as its load calls for, that each pixel shows its own tissue in the right pigments, that veins and the stalk brown when they should, the holes and the rim, and that only the lace is left in winter.
+- Reading designs and dates, that each file shows its own date, and the printed counts.
 
-Indexes and arithmetic that the compiler couldn't prove safe are checked at run time, and so is that every pixel of the blade can reach a vein in spring.
+Indexes and arithmetic that the compiler couldn't prove safe are checked at run time, and so is that the blade has pixels and that every one can reach a vein in spring. Nothing proves that the command ends, or that those checks never fail.

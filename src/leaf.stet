@@ -63,14 +63,14 @@ pub type Leaf {
   claim every pixel in @pixels {
     every bite in @bites {
       if bite.day <= @last_bitten and bite.cuts_off(@veins, pixel.feeder) {
-        pixel.tissue.has_dried_for(@day - bite.day)
+        pixel.tissue.has_dried_for(@day - bite.day, since: 0)
       }
     }
   }
 
   // However else a pixel was cut off, it has been drying at least since the latest bite.
   claim every pixel in @pixels {
-    pixel.tissue.supply is :intact or pixel.tissue.has_dried_for(@day - @last_bitten)
+    pixel.tissue.supply is :intact or pixel.tissue.has_dried_for(@day - @last_bitten, since: 0)
   }
 
 spec fn is_in_a_hole(cell: Cell, grid: Grid, bites: [Bite], day: Int) -> Bool {
@@ -139,12 +139,14 @@ pub fn Leaf.advance_to(edit self, day: Day) {
 
   // Tissue that was cut off already dries on every one of these days, whatever bites follow.
   claim every i, was in old @pixels {
-    was.tissue.supply is :intact or @pixels[i].tissue.has_dried_for(day - old @day)
+    was.tissue.supply is :intact
+      or @pixels[i].tissue.has_dried_for(day - old @day, since: was.tissue.thirst)
   }
 
   while @next_bite_day() is some(next) and next <= day {
     invariant every i, was in old @pixels {
-      was.tissue.supply is :intact or @pixels[i].tissue.has_dried_for(@day - old @day)
+      was.tissue.supply is :intact
+        or @pixels[i].tissue.has_dried_for(@day - old @day, since: was.tissue.thirst)
     }
 
     @age_to(next)

@@ -105,9 +105,10 @@ pub spec fn Tissue.is_as_worn_as(self, other: Tissue) -> Bool {
     and Int(@supply) >= Int(other.supply)
 }
 
-// Whether this tissue is cut off, and is at least as dry as so many days make tissue on a rib.
-pub spec fn Tissue.has_dried_for(self, days: Int) -> Bool {
-  @supply is not :intact and @thirst >= min(days, days_to_dry) * (dying_age / days_to_dry)
+// Whether this tissue is cut off, and is at least as dry as so many days make tissue on a rib
+// that starts with the thirst `since`.
+pub spec fn Tissue.has_dried_for(self, days: Int, since: Int) -> Bool {
+  @supply is not :intact and @thirst >= min(since + days * (dying_age / days_to_dry), dying_age)
 }
 
 pub proof fn worn_tissue_stays_ahead(tissue: Tissue, remoteness: Remoteness, from: Day, to: Day) {

@@ -1,5 +1,6 @@
 import ./geometry { encloses }
 import ./shapes { Shape, scribble }
+import ./svg_path
 
 // Goes by the outline and the veins' own geometry, and not by the distances that they grew from.
 fn expect_well_grown(outline: Outline, fineness: Fineness) {
@@ -35,6 +36,31 @@ test "they do so in any scribble" (corners: List<(i8, i8)>) {
 test "no vein pokes out where the outline only clips a cell's corner" {
   outline = scribble([(-39, 78), (14, -67), (103, 7), (109, -76)]) else panic("it has an area")
   expect_well_grown(outline, 8)
+}
+
+// Whether some vein, past the stalk, runs through the air farther than this from the blade.
+fn strays(outline: Outline, veins: Veins, limit: F64) -> Bool {
+  base = veins.nodes.find_where(node => node.at == outline.base) else panic("no stalk")
+  for id in base + 1..veins.nodes.size {
+    piece = veins.piece(id)
+    for step in 0..16 {
+      place = piece.from.mix(piece.to, F64(step) / 16)
+      if not encloses(outline.edge, place)
+          and outline.edge.all(side => side.distance_to(place) > limit) {
+        return true
+      }
+    }
+  }
+
+  false
+}
+
+// As a fraction of the page. The rim hides about half of this.
+const leeway = 0.002
+
+test "the veins of a coarse lace go around the slits in a leaf" {
+  outline = Outline(svg_path.parse("M50 100 0 62 44 70 44 69 0 60 50 0 100 60 56 69 56 70 100 62"))
+  expect not strays(outline, grow(outline, 20), leeway)
 }
 
 test "a plain leaf has one rib, which runs to its tip" {

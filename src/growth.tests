@@ -63,6 +63,26 @@ test "the veins of a coarse lace go around the slits in a leaf" {
   expect not strays(outline, grow(outline, 20), leeway)
 }
 
+// A slit from the left side of a square, of any depth and slant. It may taper, or be a hairline.
+data Slit { mouth: u8, x: u8, y: u8, mouth_width: u8, end_width: u8 }
+
+fn Slit.outline(self) -> Outline {
+  (mouth, x, y) = (10 + (@mouth *% 97) % 80, 30 + (@x *% 59) % 65, 10 + (@y *% 43 +% 50) % 80)
+  (mouth_width, end_width) = (F64(@mouth_width % 32) / 10, F64(@end_width % 32) / 10)
+  slit = "V{F64(mouth) + mouth_width} L{x} {F64(y) + end_width} V{y} L0 {mouth}"
+  Outline(svg_path.parse("M50 100 H0 {slit} V0 H100 V100"))
+}
+
+test "no vein leaps a slit, however coarse the lace is" (slit: Slit, coarseness: u8) {
+  outline = slit.outline()
+  expect not strays(outline, grow(outline, 8 + Int(coarseness % 73)), leeway)
+}
+
+test "or leaves the blade of any other shape" {
+  outline = each(Shape.all).outline()
+  expect not strays(outline, grow(outline, each(8, 80)), leeway)
+}
+
 test "a plain leaf has one rib, which runs to its tip" {
   [tip] = rib_tips(grow(Shape.oval.outline(), 20)) else panic("expected one rib")
   expect tip.y < 0.05

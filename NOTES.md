@@ -26,6 +26,7 @@
 - A bite shows in the picture of its own date. It severs any vein whose center line it reaches, the stalk included. One that misses the leaf does nothing.
 - A piece that's bitten free stays in the picture, and browns.
 - Veins keep the thickness that they had in spring. They're in the same places at any `--size`.
+- Veins go around a slit in the outline, unless it's narrower than about 1/300 of the picture, when they may cross it.
 - The blade's pixels are those inside the outline and those that it passes through. An outline that crosses itself is filled by the even-odd rule. The stalk's own pixels aren't counted.
 - Veins turn and brown with the tissue that they run through. The stalk, and any vein that overhangs the blade, does so with the freshest tissue, so it's alive while it feeds any.
 - A thin rim in the lace's color runs around the blade and the stalk all year.

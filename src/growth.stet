@@ -3,7 +3,7 @@
 import random
 import ./distances { Distances, Source, diagonal, straight }
 import ./geometry { Point, Segment, cubic, distance, encloses, heading, quadratic }
-import ./grid { Cell, Grid, whole_part }
+import ./grid { Cell, Grid, Resolution, whole_part }
 import ./outline { Outline }
 import ./veins { Node, NodeId, Rank, Veins, stalk }
 
@@ -11,7 +11,9 @@ import ./veins { Node, NodeId, Rank, Veins, stalk }
 pub type Fineness = Int where 8 <= it <= 400
 
 // Veins grow on a grid of their own, so that they're the same whatever the size of the picture.
+// It can't show a slit that's only a cell or two wide, so even a coarse lace has a fine grid.
 const cells_per_hole = 10
+const least_cells = 800
 const cells_per_piece = 2.5
 
 // A curve's bend is how far its control point is to one side, as a fraction of its span.
@@ -34,6 +36,7 @@ table Pass       | rank: Rank {
 type Grower {
   edge: List<Segment>,
   grid: Grid,
+  hole: F64,  // the width of a hole of the lace, in cells
   blade: List<Bool>,
   veins: Veins,
   to_vein: Distances,  // labeled with the nearest node
@@ -47,14 +50,15 @@ data Course { start: NodeId, points: List<Point> }
 // Where a straight line from the middle of a gap ends: on a node, or else at the edge of the blade.
 data Ray { heading: Point, length: F64, node: NodeId? }
 
-pub fn grow(outline: Outline, fineness: Fineness) -> Veins {
-  grid = Grid(outline, fineness * cells_per_hole)
+pub fn grow(outline: Outline, fineness: Fineness, least: Resolution = least_cells) -> Veins {
+  grid = Grid(outline, max(fineness * cells_per_hole, least))
   blade = grid.blade(outline)
   edge = outline.edge.flat_map(side => grid.cells_along(side))
   tissue = List.filled_by(grid.size(), cell => cell).filter(cell => blade[cell])
   var grower = Grower {
     edge: outline.edge,
     grid,
+    hole: grid.scale / F64(fineness),
     blade,
     veins: Veins(outline.foot),
     to_vein: Distances(grid, blade, []),
@@ -112,8 +116,8 @@ fn Grower.tolerance(self, pass: Pass) -> Int {
     :ribs => 0.27 * @grid.scale
     :branches => 0.04 * @grid.scale
     :inner_branches => 0.046 * @grid.scale
-    :lace => 4.8
-    :veinlets => 4.2
+    :lace => 0.48 * @hole
+    :veinlets => 0.42 * @hole
   }
 
   whole_part(cells * F64(straight))
@@ -151,7 +155,7 @@ fn Grower.sweep_to(self, target: Cell, rank: Rank) -> Course? {
 
 // A rib keeps to the middle of its lobe, as far as it can without bending much.
 fn Grower.rib_curve(self, from: Point, to: Point) -> List<Point>? {
-  clear = rib_bends.filter(bend => @is_clear(@arc(from, to, bend), edge_slope: 0))
+  clear = rib_bends.filter(bend => @is_clear(from, @arc(from, to, bend), edge_slope: 0))
   best = try clear.max_by(bend => @room(@arc(from, to, bend)) / (1 + 7 * bend * bend))
   @arc(from, to, best)
 }
@@ -161,7 +165,7 @@ fn Grower.branch_curve(self, parent: Segment, to: Point, edge_slope: F64) -> Lis
   side = (parent.to - parent.from).cross(to - parent.to)
   for bend in [branch_bend, -branch_bend] {
     points = @arc(parent.to, to, if side > 0 { bend } else { -bend })
-    if @is_clear(points, edge_slope) { return points }
+    if @is_clear(parent.to, points, edge_slope) { return points }
   }
 
   none
@@ -189,12 +193,24 @@ fn Grower.forks_by_cost(self, to: Point, rank: Rank) -> List<NodeId> {
 }
 
 // Whether a curve stays in the blade, draws away from other veins, and doesn't graze the edge.
-fn Grower.is_clear(self, points: [Point], edge_slope: F64) -> Bool {
+fn Grower.is_clear(self, from: Point, points: [Point], edge_slope: F64) -> Bool {
   for index, place in points {
     cell = @blade_cell(place) else return false
     from_either_end = min(index, points.size - 1 - index)
     if @vein_distance(cell) < @clearance(index, 0.25) { return false }
     if @edge_distance(cell) < @clearance(from_either_end, edge_slope) { return false }
+  }
+
+  @stays_in_blade(from, points)
+}
+
+// This looks all along each piece, since one can be long enough to reach across a slit.
+fn Grower.stays_in_blade(self, start: Point, points: [Point]) -> Bool {
+  var from = start
+  for to in points {
+    if @blade_cell(to) is none { return false }
+    if not @grid.cells_along(Segment { from, to }).all(cell => @blade[cell]) { return false }
+    from = to
   }
 
   true
@@ -264,8 +280,7 @@ fn Grower.wander(edit self, start: NodeId, to: Point) -> Course {
   first = from.mix(to, 0.33) + aside * (@rng.float() - 0.5)
   second = from.mix(to, 0.67) + aside * (@rng.float() - 0.5)
   crooked = @sample(from, to, t => cubic(from, first, second, to, t))
-  stays_in_blade = crooked.all(place => @blade_cell(place) is not none)
-  Course { start, points: if stays_in_blade { crooked } else { @arc(from, to, 0) } }
+  Course { start, points: if @stays_in_blade(from, crooked) { crooked } else { @arc(from, to, 0) } }
 }
 
 // The shortest way from any vein to the target. There's always one, however the blade winds.

@@ -9,7 +9,7 @@ fn expect_well_grown(outline: Outline, fineness: Fineness) {
   base = veins.nodes.find_where(node => node.at == outline.base) else panic("no stalk")
   for id in base + 1..veins.nodes.size {
     piece = veins.piece(id)
-    expect piece.length() * grid.scale < 6
+    expect piece.length() * max(grid.scale, F64(least_cells)) < 6
     expect encloses(outline.edge, piece.to)
       or outline.edge.any(side => side.distance_to(piece.to) < 1e-12)
   }
@@ -81,6 +81,11 @@ test "no vein leaps a slit, however coarse the lace is" (slit: Slit, coarseness:
 test "or leaves the blade of any other shape" {
   outline = each(Shape.all).outline()
   expect not strays(outline, grow(outline, each(8, 80)), leeway)
+}
+
+test "or of any scribble" (corners: List<(i8, i8)>) {
+  outline = scribble(corners) else return
+  expect not strays(outline, grow(outline, 20), leeway)
 }
 
 test "a plain leaf has one rib, which runs to its tip" {

@@ -21,8 +21,9 @@ pub table Shape | path: Str {
 
 pub fn Shape.outline(self) -> Outline { Outline(svg_path.parse(@path)) }
 
+// Its veins grow on a coarse grid, which is quicker, and gives them fewer pieces.
 pub fn Shape.leaf(self, resolution: Resolution = 96, bites: List<Bite> = []) -> Leaf {
-  Leaf(@outline(), growth.grow(@outline(), 10), bites, resolution)
+  Leaf(@outline(), growth.grow(@outline(), 10, least: 100), bites, resolution)
 }
 
 // An outline through any corners at all, or none if it's refused.

@@ -155,7 +155,7 @@ fn Grower.sweep_to(self, target: Cell, rank: Rank) -> Course? {
 
 // A rib keeps to the middle of its lobe, as far as it can without bending much.
 fn Grower.rib_curve(self, from: Point, to: Point) -> List<Point>? {
-  clear = rib_bends.filter(bend => @is_clear(from, @arc(from, to, bend), edge_slope: 0))
+  clear = rib_bends.filter(bend => @clear_arc(from, to, bend, edge_slope: 0) is not none)
   best = try clear.max_by(bend => @room(@arc(from, to, bend)) / (1 + 7 * bend * bend))
   @arc(from, to, best)
 }
@@ -164,16 +164,29 @@ fn Grower.rib_curve(self, from: Point, to: Point) -> List<Point>? {
 fn Grower.branch_curve(self, parent: Segment, to: Point, edge_slope: F64) -> List<Point>? {
   side = (parent.to - parent.from).cross(to - parent.to)
   for bend in [branch_bend, -branch_bend] {
-    points = @arc(parent.to, to, if side > 0 { bend } else { -bend })
-    if @is_clear(parent.to, points, edge_slope) { return points }
+    curve = @clear_arc(parent.to, to, if side > 0 { bend } else { -bend }, edge_slope)
+    if curve is some(points) { return points }
   }
 
   none
 }
 
+fn Grower.clear_arc(self, from: Point, to: Point, bend: F64, edge_slope: F64) -> List<Point>? {
+  // Most of the arcs that are tried toward a narrow lobe leave the blade, as a few points show.
+  for t in [0.97, 0.9, 0.8, 0.65, 0.5, 0.25] {
+    if @blade_cell(along_arc(from, to, bend, t)) is none { return none }
+  }
+
+  points = @arc(from, to, bend)
+  if @is_clear(from, points, edge_slope) { points } else { none }
+}
+
 fn Grower.arc(self, from: Point, to: Point, bend: F64) -> List<Point> {
-  control = from.mix(to, 0.5) + (to - from).perpendicular() * bend
-  @sample(from, to, t => quadratic(from, control, to, t))
+  @sample(from, to, t => along_arc(from, to, bend, t))
+}
+
+fn along_arc(from: Point, to: Point, bend: F64, t: F64) -> Point {
+  quadratic(from, from.mix(to, 0.5) + (to - from).perpendicular() * bend, to, t)
 }
 
 // Sorts the nodes by the cost of sending sap from the stalk, through that node and straight on to a

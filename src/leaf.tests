@@ -1,3 +1,4 @@
+import ./bites { Disc }
 import ./calendar { day_of }
 import ./geometry { distance, point }
 import ./growth
@@ -92,6 +93,15 @@ test "a bite between some tissue and its vein cuts that tissue off, though the v
   for (x, y) in [(0.05, 0.4), (0.3, 0.3), (0.3, 0.5), (-0.3, 0.4)] {
     expect tissue_at(leaf, base.x + x, y).is_fed()
   }
+}
+
+test "a bite that only grazes a vein cuts nothing off on its other side" {
+  rib = one_rib_leaf(100).outline.base.x
+  hole = Disc { center: point(rib + 0.1001, 0.4), radius: 0.1 }
+  var leaf = one_rib_leaf(100, [Bite { day: 0, discs: [hole] }])
+  leaf.advance_to(30)
+  expect tissue_at(leaf, rib + 0.3, 0.4).stage() == :brown
+  expect tissue_at(leaf, rib - 0.3, 0.4).is_fed()
 }
 
 test "tissue that keeps its supply, but loses a rib nearby, turns sooner" {

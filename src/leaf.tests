@@ -104,6 +104,28 @@ test "a bite that only grazes a vein cuts nothing off on its other side" {
   expect tissue_at(leaf, rib - 0.3, 0.4).is_fed()
 }
 
+// Each hole stops short of the rib by less than a pixel, so none comes between it and its far side.
+test "however near holes come to a whole vein, it feeds all of its other side" (
+  nibbles: [Nibble; 4],
+  extra_pixels: u8,
+  is_on_left: Bool,
+) {
+  resolution = 64 + Int(extra_pixels % 64)
+  (rib, side) = (one_rib_leaf(64).outline.base.x, if is_on_left { -1.0 } else { 1.0 })
+  bites = nibbles.map(nibble => {
+    radius = 0.005 + F64(nibble.size) / 1000
+    away = radius + (F64(nibble.x) + 1) / 256 / F64(resolution)
+    center = point(rib + side * away, F64(nibble.y *% 59 +% 120) / 255)
+    Bite { day: 0, discs: [Disc { center, radius }] }
+  })
+
+  var leaf = one_rib_leaf(resolution, bites)
+  leaf.advance_to(30)
+  for pixel in leaf.pixels {
+    if (leaf.grid.center(pixel.cell).x - rib) * side < 0 { expect pixel.tissue.is_fed() }
+  }
+}
+
 test "tissue that keeps its supply, but loses a rib nearby, turns sooner" {
   center = point(Shape.oval.outline().base.x, 0.4)
   var bitten = Shape.oval.leaf(bites: [Bite(day_of(6, 1), center, 0.03)])

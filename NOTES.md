@@ -23,7 +23,7 @@
 - Tissue that keeps its supply, but loses a large vein nearby, turns sooner in autumn. A bite during autumn only speeds it up from that day, so it can still be behind tissue that's now less remote.
 - A bite also cuts a pixel off by coming between it and its vein.
 - Tissue that's still fed, but that no uneaten tissue joins to a rib, counts as the most remote.
-- A bite shows in the picture of its own date. It severs any vein whose center line it reaches, the stalk included. One that misses the leaf does nothing.
+- A bite shows in the picture of its own date. It severs any vein whose center line it reaches, the stalk included, and a vein that it only grazes still feeds its other side. One that misses the leaf does nothing.
 - A piece that's bitten free stays in the picture, and browns.
 - Veins keep the thickness that they had in spring. They're in the same places at any `--size`.
 - Veins go around a slit in the outline, unless it's narrower than about 1/300 of the picture, when they may cross it.

@@ -188,7 +188,7 @@ fn Leaf.take_todays_bites(edit self) {
   eat_holes(edit @is_open, @grid, @bites, @day)
   @last_bitten = @day
   is_working = working_veins(@veins, @bites, @day)
-  survey = Survey(@veins, is_working, @grid, @is_open)
+  survey = Survey(@veins, is_working, @grid, crossable_cells(@is_open, @pixels, is_working))
   for edit pixel in @pixels {
     is_way_clear = survey.gap(pixel.cell) is some(gap) and gap <= pixel.gap
     left = supply(@is_open[pixel.cell], is_working[pixel.feeder], is_way_clear)
@@ -219,6 +219,16 @@ fn working_veins(veins: Veins, bites: [Bite], day: Day) -> List<Bool> {
   })
 
   veins.working(is_severed)
+}
+
+// A hole can take a vein's own pixel and still miss its center line. Sap then gets through there.
+fn crossable_cells(is_open: [Bool], pixels: [Pixel], is_working: [Bool]) -> List<Bool> {
+  var is_crossable = copy is_open
+  for pixel in pixels {
+    if pixel.gap == 0 and is_working[pixel.feeder] { is_crossable[pixel.cell] = true }
+  }
+
+  is_crossable
 }
 
 // A bite can cut a pixel off by severing its vein, or by coming between the two.

@@ -34,12 +34,21 @@ fn Remains.new(spring: Leaf, bites: [Bite]) -> Remains {
   is_cut = List.filled_by(spring.veins.nodes.size, id => is_severed(spring, bites, id))
   is_working =
     List.filled_by(is_cut.size, id => way_to_stalk(spring.veins, id).all(node => not is_cut[node]))
+
+  // Sap passes through a pixel that its working vein runs through, even if the tissue is eaten.
+  var passes_sap = copy is_open
+  for pixel in spring.pixels.filter(pixel => is_working[pixel.feeder]) {
+    if spring.grid.cells_along(spring.veins.piece(pixel.feeder)).has(pixel.cell) {
+      passes_sap[pixel.cell] = true
+    }
+  }
+
   Remains {
     is_open,
     is_working,
-    to_rib: distances_to([:rib], spring, is_working, is_open),
-    to_branch: distances_to([:rib, :branch], spring, is_working, is_open),
-    to_vein: distances_to(Rank.all, spring, is_working, is_open),
+    to_rib: distances_to([:rib], spring, is_working, passes_sap),
+    to_branch: distances_to([:rib, :branch], spring, is_working, passes_sap),
+    to_vein: distances_to(Rank.all, spring, is_working, passes_sap),
   }
 }
 

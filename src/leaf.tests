@@ -144,6 +144,16 @@ test "tissue that keeps its supply, but loses a rib nearby, turns sooner" {
   expect early.size > 0 and early.all(cell => bitten.grid.center(cell).y < 0.45)
 }
 
+test "after a bite in autumn, the green that's left is still the nearest to the veins" {
+  center = point(Shape.oval.outline().base.x, 0.4)
+  var leaf = Shape.oval.leaf(bites: [Bite(day_of(10, 1), center, 0.03)])
+  leaf.advance_to(day_of(10, 3))
+  fed = leaf.pixels.map(pixel => pixel.tissue).filter(tissue => tissue.is_fed())
+  green = fed.filter(tissue => tissue.stage() is :green).map(tissue => tissue.remoteness)
+  turned = fed.filter(tissue => tissue.stage() is :turning).map(tissue => tissue.remoteness)
+  expect (green.max() else panic("none is green")) < (turned.min() else panic("none has turned"))
+}
+
 test "a bite through the stalk kills the whole leaf" {
   var leaf = Shape.star.leaf(bites: [Bite(0, Shape.star.outline().foot, 0.02)])
   leaf.advance_to(0)

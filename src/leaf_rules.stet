@@ -1,12 +1,22 @@
 // What follows from Leaf's claims, for any leaf on any day.
 part of leaf
 
+// Whenever the bites came, and even if the remote tissue has been cut off.
 pub proof fn green_leaves_the_most_remote_tissue_first(leaf: Leaf, near: Pixel, far: Pixel) {
+  require leaf.pixels.has(near), leaf.pixels.has(far)
+  require near.tissue.supply is :intact, near.tissue.remoteness < far.tissue.remoteness
+
+  claim if far.tissue.stage() is :green { near.tissue.stage() is :green }
+  claim if far.tissue.stage().is_alive { near.tissue.stage().is_alive }
+  claim if far.tissue.stage().is_alive and leaf.day > autumn { far.tissue.age > near.tissue.age }
+}
+
+pub proof fn the_most_remote_tissue_falls_first(leaf: Leaf, near: Pixel, far: Pixel) {
   require leaf.pixels.has(near), leaf.pixels.has(far)
   require near.tissue.supply is :intact, near.tissue.remoteness < far.tissue.remoteness
   require far.tissue.supply is :intact
 
-  // A later bite changes a pixel's pace, but not the age that it has come to.
+  // A later bite makes nothing fall at once, so it can change the order in which dead tissue does.
   require every bite in leaf.bites {
     if leaf.has_taken(bite) { bite.day <= autumn }
   }

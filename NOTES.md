@@ -3,6 +3,7 @@
 ## Open questions
 - **Do all veins count alike in "how far from a working vein"?** Every pixel is close to some fine vein, so that distance alone would turn the whole leaf at once. Remoteness is therefore 1 × the distance to a working rib, plus 3 × that to a rib or a branch, plus 9 × that to any vein, all measured through uneaten tissue. The weights are in src/survey.stet.
 - **Can sap go around a bite?** No: the veins are a tree. Threads that meet in the lace only touch, and a pixel that loses its vein doesn't switch to another. One tie is let through: if a hole comes between a pixel and its working vein, but another way to a working vein is just as short as in spring, the pixel stays fed.
+- **How fast does a bite in autumn show?** At once. Tissue that it leaves more remote takes that day the color of other tissue as remote, so that green always leaves the most remote first. From October 19, that can brown a whole lobe on the bite's own date, though nothing falls at once. The alternative is to only speed the tissue up from that day, which leaves it greener for a while than tissue that's nearer a vein.
 - **Does the stalk still "feed" dead tissue?** No. Its load counts the pixels that are alive and not cut off, so it falls to 0 in autumn.
 - **Whose calendar?** A northern one, from March 1 to the end of February, with no years. It can't be changed.
 
@@ -20,7 +21,7 @@
 - The most remote tissue starts to turn on September 25, dies on October 19 and falls on November 7. Tissue on a rib does so on October 11, November 20 and December 21.
 - Remoteness is relative to the unbitten leaf's most remote pixel. Tissue that a bite leaves farther off than that counts as equally remote.
 - Tissue that's cut off before autumn yellows without reddening, is brown in 12 to 30 days, and doesn't fall until November or December.
-- Tissue that keeps its supply, but loses a large vein nearby, turns sooner in autumn. A bite during autumn only speeds it up from that day, so it can still be behind tissue that's now less remote.
+- Tissue that keeps its supply, but loses a large vein nearby, turns sooner in autumn.
 - A bite also cuts a pixel off by coming between it and its vein.
 - Tissue that's still fed, but that no uneaten tissue joins to a rib, counts as the most remote.
 - A bite shows in the picture of its own date. It severs any vein whose center line it reaches, the stalk included, and a vein that it only grazes still feeds its other side. One that misses the leaf does nothing.

@@ -42,7 +42,7 @@ These hold of any leaf, with any bites, on any date. They take as given each pix
 - No pixel ever goes back a stage (green, turning, brown, gone), so dead tissue never revives. The veins never move, and no pixel changes its vein.
 - From the day after a vein is severed, the tissue beyond it is further gone than in an unbitten leaf. It's dead within 30 days, and at least a day sooner than it would have been, unless it was due to die the next day.
 - Tissue that's cut off in any other way is dead 30 days after any date that shows it cut off. It's ahead of schedule in the same way, from the day after the latest bite.
-- Of two pixels that aren't cut off, the one with the greater remoteness is never at an earlier stage, and it ages faster in autumn. This is proved until the leaf takes a bite after September 1, which can change the order.
+- No pixel is still green, or still alive, once a less remote one that isn't cut off has turned, or died. Of two that aren't cut off, the more remote also falls first, unless the leaf has taken a bite after September 1.
 - Tissue that isn't cut off is green until September, and all tissue is gone by December 21. No bite makes any of it last longer.
 - The tissue that the stalk takes its color from is alive whenever any is.
 

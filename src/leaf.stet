@@ -7,8 +7,8 @@ import ./grid { Cell, Grid, Resolution }
 import ./outline { Outline }
 import ./survey { Reading, Survey }
 import ./tissue {
-  Remoteness, Stage, Supply, Tissue, autumn, max_remoteness, midwinter, on_schedule,
-  worn_tissue_stays_ahead,
+  Remoteness, Stage, Supply, Tissue, aging_keeps_pace, autumn, max_remoteness, midwinter,
+  on_schedule, worn_tissue_stays_ahead,
 }
 import ./veins { NodeId, Veins, stalk }
 
@@ -50,6 +50,9 @@ pub type Leaf {
       pixel.tissue == on_schedule(pixel.tissue.remoteness, @day)
     }
   }
+
+  // A later one does too, for as long as the tissue lives.
+  claim every pixel in @pixels { pixel.tissue.keeps_pace(@day) }
 
   // A pixel is eaten exactly when it's in the hole of a bite that has been taken.
   claim every pixel in @pixels {
@@ -175,6 +178,10 @@ fn Leaf.age_to(edit self, day: Day) {
     worn_tissue_stays_ahead(pixel.tissue, @spring_remoteness[i], @day, day)
   }
 
+  prove every pixel in @pixels { pixel.tissue.aged(@day, day).keeps_pace(day) } by {
+    aging_keeps_pace(pixel.tissue, @day, day)
+  }
+
   for edit pixel in @pixels { pixel.tissue = pixel.tissue.aged(@day, day) }
   @day = day
 }
@@ -192,7 +199,7 @@ fn Leaf.take_todays_bites(edit self) {
   for edit pixel in @pixels {
     is_way_clear = survey.gap(pixel.cell) is some(gap) and gap <= pixel.gap
     left = supply(@is_open[pixel.cell], is_working[pixel.feeder], is_way_clear)
-    pixel.tissue = pixel.tissue.harmed(left, remoteness(survey.at(pixel.cell), @farthest))
+    pixel.tissue = pixel.tissue.harmed(left, remoteness(survey.at(pixel.cell), @farthest), @day)
   }
 }
 

@@ -9,6 +9,8 @@ pub proof fn green_leaves_the_most_remote_tissue_first(leaf: Leaf, near: Pixel, 
   claim if far.tissue.stage() is :green { near.tissue.stage() is :green }
   claim if far.tissue.stage().is_alive { near.tissue.stage().is_alive }
   claim if far.tissue.stage().is_alive and leaf.day > autumn { far.tissue.age > near.tissue.age }
+
+  tissue.remote_tissue_turns_first(near.tissue.remoteness, far.tissue.remoteness, leaf.day)
 }
 
 pub proof fn the_most_remote_tissue_falls_first(leaf: Leaf, near: Pixel, far: Pixel) {

@@ -95,7 +95,7 @@ fn modeled_tissue(spring: Leaf, bites: [Bite], day: Day) -> List<Tissue> {
     left = Remains(spring, bites.filter(bite => bite.day <= today))
     for index, pixel in spring.pixels {
       supply = left.supply(unbitten, pixel.cell, pixel.feeder)
-      tissues[index] = tissues[index].harmed(supply, left.remoteness(pixel.cell, farthest))
+      tissues[index] = tissues[index].harmed(supply, left.remoteness(pixel.cell, farthest), today)
     }
   }
 

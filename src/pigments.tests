@@ -60,7 +60,7 @@ test "fed tissue goes from green through gold and red to brown" (remoteness: Rem
 
 test "tissue that's cut off before autumn yellows without reddening" (remoteness: Remoteness) {
   bitten = each(day_of(7, 1), autumn - 1)
-  cut = Tissue(remoteness).harmed(:cut, 0)
+  cut = Tissue(remoteness).harmed(:cut, 0, 0)
   expect leading_pigments(cut, bitten) == [:summer, :gold, :brown, :background]
   for day in bitten..=365 { expect share(:red, cut.aged(bitten, day), day) < 0.01 }
 }

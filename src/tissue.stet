@@ -80,13 +80,17 @@ pub fn Tissue.aged(self, from: Day, to: Day) -> Tissue {
   Tissue { ..self, age: u32(min(age, falling_age)), thirst: u32(min(thirst, dying_age)) }
 }
 
-// Returns this tissue as a bite leaves it. What an earlier bite did is never undone.
-pub fn Tissue.harmed(self, supply: Supply, remoteness: Remoteness) -> Tissue {
+// Returns this tissue as a bite on this day leaves it. What an earlier bite did is never undone.
+pub fn Tissue.harmed(self, supply: Supply, remoteness: Remoteness, day: Day) -> Tissue {
   claim Int(result.stage()) >= Int(@stage())
   claim if supply is not :intact { not result.is_fed() }
+  claim if @keeps_pace(day) { result.keeps_pace(day) }
 
+  // In autumn it catches up with other tissue that's as remote, though it doesn't fall at once.
+  due = min(Tissue(remoteness).aged(0, day).age, dying_age)
   Tissue {
     ..self,
+    age: max(@age, due),
     supply: if Int(supply) > Int(@supply) { supply } else { @supply },
     remoteness: max(remoteness, @remoteness),
   }
@@ -105,6 +109,13 @@ pub spec fn Tissue.is_as_worn_as(self, other: Tissue) -> Bool {
     and Int(@supply) >= Int(other.supply)
 }
 
+// Whether this tissue has the age that its remoteness calls for today. Once that's enough to have
+// killed it, it may lag. Only tissue that's cut off has any thirst.
+pub spec fn Tissue.keeps_pace(self, day: Day) -> Bool {
+  due = on_schedule(@remoteness, day).age
+  min(due, dying_age) <= @age <= due and (@supply is not :intact or @thirst == 0)
+}
+
 // Whether this tissue is cut off, and is at least as dry as so many days make tissue on a rib
 // that starts with the thirst `since`.
 pub spec fn Tissue.has_dried_for(self, days: Int, since: Int) -> Bool {
@@ -121,6 +132,11 @@ pub proof fn worn_tissue_stays_ahead(tissue: Tissue, remoteness: Remoteness, fro
     >= autumn_days * (base_pace + spared.remoteness)
 }
 
+pub proof fn aging_keeps_pace(tissue: Tissue, from: Day, to: Day) {
+  require from <= to, tissue.keeps_pace(from)
+  claim tissue.aged(from, to).keeps_pace(to)
+}
+
 pub proof fn cut_tissue_browns_ahead_of_schedule(
   tissue: Tissue,
   remoteness: Remoteness,
@@ -129,7 +145,7 @@ pub proof fn cut_tissue_browns_ahead_of_schedule(
 ) {
   require tissue.is_fed(), bitten < day
 
-  spec cut = tissue.harmed(:cut, remoteness).aged(bitten, day)
+  spec cut = tissue.harmed(:cut, remoteness, bitten).aged(bitten, day)
   spec spared = tissue.aged(bitten, day)
   claim cut.wear() > spared.wear() and Int(cut.stage()) >= Int(spared.stage())
   claim if day >= bitten + 30 { not cut.stage().is_alive }

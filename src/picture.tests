@@ -140,6 +140,16 @@ test "veins brown with their tissue, so a dead lobe has no living ones" {
   expect 100 < on_veins.count(pixel => pixel.tissue.is_fed()) < on_veins.size - 100
 }
 
+test "a severed vein browns where it's wider than the blade, as on a leaflet's own stalk" {
+  bitten = Shape.dumbbell.outline().place_on_page(point(40, 10))
+  var leaf = Shape.dumbbell.leaf(900, [Bite(day_of(6, 1), bitten, 0.02)])
+  lines = Linework(leaf)
+  leaf.advance_to(day_of(7, 15))
+  for cell, color in colors_of(leaf, lines, vein_inks) {
+    if leaf.grid.center(cell).x > bitten.x { expect color.blue() == 0 }
+  }
+}
+
 // The color halfway along the stalk.
 fn stalk_color_on(take leaf: Leaf, day: Day) -> colors.Color {
   lines = Linework(leaf)

@@ -2,7 +2,7 @@ import colors
 import ./bites { Bite }
 import ./calendar { Day, day_of }
 import ./geometry { distance }
-import ./shapes { Shape, one_rib_leaf, way_to_stalk }
+import ./shapes { Nibble, Shape, one_rib_leaf, way_to_stalk }
 
 fn colors_of(leaf: Leaf, lines: Linework, palette: Palette) -> List<colors.Color> {
   header = "P6\n{leaf.grid.width} {leaf.grid.height}\n255\n"
@@ -147,6 +147,33 @@ test "a severed vein browns where it's wider than the blade, as on a leaflet's o
   leaf.advance_to(day_of(7, 15))
   for cell, color in colors_of(leaf, lines, vein_inks) {
     if leaf.grid.center(cell).x > bitten.x { expect color.blue() == 0 }
+  }
+}
+
+// Only the stalk may be far from any tissue. No vein's radius is as much as `reach`.
+test "wherever a vein is drawn, it's alive or dead with tissue that's beside it" (
+  shape: Shape,
+  nibbles: [Nibble; 3],
+  day: Day,
+) {
+  bites = nibbles.map(nibble => Bite { ..nibble.bite(), day: 0 })
+  var leaf = shape.leaf(150, bites)
+  (grid, lines, reach) = (leaf.grid, Linework(leaf), 0.025)
+  leaf.advance_to(day)
+  stalk_line = Segment { from: leaf.outline.foot, to: leaf.outline.base }
+  stages = Map.of(leaf.pixels, pixel => (pixel.cell, pixel.tissue.stage()))
+  for cell, color in colors_of(leaf, lines, vein_inks) {
+    place = grid.center(cell)
+    if lines.veins[cell] == 0 or stalk_line.distance_to(place) < reach { continue }
+    nearby =
+      grid.cells_within(Bounds.around([place]).padded(reach)).filter_map(near => stages.get(near))
+    if color.blue() > 0 { expect nearby.any(stage => stage.is_alive) }
+
+    is_stained =
+      bites.any(bite => bite.discs.any(disc => distance(disc.center, place) < disc.radius + reach))
+    if nearby.all(stage => stage is :green) and not is_stained {
+      expect color.blue() == lines.veins[cell]
+    }
   }
 }
 

@@ -1,5 +1,6 @@
 // Draws a leaf as a PPM.
 import shading { Rgb, noise }
+import ./distances { Distances, Source }
 import ./geometry { Bounds, Point, Segment, point }
 import ./grid { Cell, Grid }
 import ./leaf { Leaf }
@@ -13,7 +14,12 @@ const stain_width = 0.009
 
 // The lines that stay the same all year. Each list has how much of each cell is covered, out
 // of 255.
-pub type Linework { veins: List<u8>, shadows: List<u8>, rim: List<u8> }
+pub type Linework {
+  veins: List<u8>,
+  shadows: List<u8>,
+  rim: List<u8>,
+  overhangs: Map<Cell, Int> = Map<Cell, Int>(),  // see `find_overhangs`
+}
 
 // Veins get their thickness from the leaf in spring, and keep it when their load falls.
 pub fn Linework.new(leaf: Leaf) -> Linework {
@@ -35,13 +41,41 @@ pub fn Linework.new(leaf: Leaf) -> Linework {
   for cell, cover in lines.rim { lines.veins[cell] = min(lines.veins[cell], 255 - cover) }
   base = leaf.veins.nodes.find_where(node => node.at == leaf.outline.base)
     else panic("the stalk is grown first, and ends at the base")
+  var stalk_cover = copy blank
   for id, radius in radii {
     piece = leaf.veins.piece(id)
     if radius > 0.4 * radii[stalk] { stroke(edit lines.veins, grid, piece, radius) }
-    if id <= base { stroke(edit lines.rim, grid, piece, radius + 2 * rim_radius) }
+    if id <= base {
+      stroke(edit stalk_cover, grid, piece, radius + 2 * rim_radius)
+    }
   }
 
+  for cell, cover in stalk_cover { lines.rim[cell] = max(lines.rim[cell], cover) }
+  lines.overhangs = find_overhangs(leaf, lines, stalk_cover)
   lines
+}
+
+// For each cell where a line other than the stalk lies off the blade, finds the position in
+// `leaf.pixels` of the nearest pixel, going along the lines.
+fn find_overhangs(leaf: Leaf, lines: Linework, stalk_cover: [u8]) -> Map<Cell, Int> {
+  is_line = List.filled_by(stalk_cover.size, cell => {
+    stalk_cover[cell] == 0 and (lines.veins[cell] > 0 or lines.rim[cell] > 0)
+  })
+
+  var sources = List<Source>()
+  for index, pixel in leaf.pixels {
+    if is_line[pixel.cell] { sources.push(Source { cell: pixel.cell, label: index }) }
+  }
+
+  to_blade = Distances(leaf.grid, is_line, sources)
+  var overhangs = Map<Cell, Int>()
+  for cell in 0..is_line.size {
+    if to_blade.nearest(cell) is some(index) and leaf.pixels[index].cell != cell {
+      overhangs[cell] = index
+    }
+  }
+
+  overhangs
 }
 
 // Even in a small picture, a line along an edge has to hide the steps of the tissue's pixels.
@@ -129,12 +163,18 @@ fn Painter.paint_row(self, first: Cell, edit row: [u8]) {
 fn Painter.color(self, cell: Cell, tissue: Tissue?) -> Rgb {
   (background, lace) = (ink(@palette.background), ink(@palette.lace))
   ground = tissue.map(here => @blade_color(cell, here)) else background
-  vein = tissue.map(here => @palette.vein_color(here)) else @stalk_color
+  vein = (tissue else @overhung(cell)).map(here => @palette.vein_color(here)) else @stalk_color
   ground
     .mix(lace, from_byte(@lines.rim[cell]))
     .mix(vein.mix(lace, from_byte(@wounds.stains[cell])), from_byte(@lines.veins[cell]))
     .mix(lace, if tissue is none { 0 } else { from_byte(@wounds.scars[cell]) })
     .mix(background, from_byte(@wounds.holes[cell]))
+}
+
+// The tissue that's nearest to a vein in this cell off the blade. It's none for the stalk.
+fn Painter.overhung(self, cell: Cell) -> Tissue? {
+  if @lines.veins[cell] == 0 { return none }
+  @leaf.pixels[try @lines.overhangs.get(cell)].tissue
 }
 
 fn Painter.blade_color(self, cell: Cell, tissue: Tissue) -> Rgb {

@@ -1,5 +1,5 @@
 import colors
-import ./bites { Bite }
+import ./bites { Bite, Disc }
 import ./calendar { Day, day_of }
 import ./geometry { distance }
 import ./shapes { Nibble, Shape, one_rib_leaf, way_to_stalk }
@@ -103,6 +103,19 @@ test "a bite leaves a hole from its day on, even in the lace" {
   leaf.advance_to(each(day_of(5, 31), day_of(6, 1), day_of(12, 21)))
   color = colors_of(leaf, lines, Palette {})[leaf.grid.cell_at(center)]
   expect (color == Palette {}.background) == (leaf.day >= day_of(6, 1))
+}
+
+fn picture_in_june(bites: List<Bite>) -> List<u8> {
+  var leaf = one_rib_leaf(400, bites)
+  lines = Linework(leaf)
+  leaf.advance_to(day_of(6, 1))
+  ppm(leaf, lines, Palette {})
+}
+
+test "a bite that just misses the blade leaves no stain on it" {
+  edge = one_rib_leaf(64).outline.place_on_page(point(0, 50))
+  hole = Disc { center: edge - point(0.026, 0), radius: 0.02 }
+  expect picture_in_june([Bite { day: 0, discs: [hole] }]) == picture_in_june([])
 }
 
 const black = colors.rgb(0, 0, 0)

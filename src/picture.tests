@@ -118,6 +118,21 @@ test "a bite that just misses the blade leaves no stain on it" {
   expect picture_in_june([Bite { day: 0, discs: [hole] }]) == picture_in_june([])
 }
 
+// The rim and its soft edge reach about two pixels from the outline.
+test "a bite shows just when it reaches the leaf" (nibble: Nibble, is_above: Bool, is_hit: Bool) {
+  (along, radius) = (F64(nibble.x % 101), 0.0005 + F64(nibble.size) / 2000)
+  (edge, outward) = if is_above {
+    (point(along, 0), point(0, -1))
+  } else {
+    (point(0, along), point(-1, 0))
+  }
+
+  gap = if is_hit { -0.0004 - F64(nibble.y) / 1000 } else { (2.2 + F64(nibble.y) / 100) / 400 }
+  center = one_rib_leaf(64).outline.place_on_page(edge) + outward * (radius + gap)
+  bite = Bite { day: 0, discs: [Disc { center, radius }] }
+  expect (picture_in_june([bite]) != picture_in_june([])) == is_hit
+}
+
 const black = colors.rgb(0, 0, 0)
 
 // Only living veins have any blue, and only the lace has any red.

@@ -1,7 +1,8 @@
 // Draws a leaf as a PPM.
 import shading { Rgb, noise }
+import ./bites { Disc }
 import ./distances { Distances, Source }
-import ./geometry { Bounds, Point, Segment, point }
+import ./geometry { Bounds, Point, Segment, distance, encloses, point }
 import ./grid { Cell, Grid }
 import ./leaf { Leaf }
 import ./pigments { Palette, ink }
@@ -84,11 +85,12 @@ fn edging_radius(grid: Grid) -> F64 { max(rim_radius, 0.9 / grid.scale) }
 // The marks of the bites so far: each hole, the dark line around it, and a soft stain beyond that.
 type Wounds { holes: List<u8>, scars: List<u8>, stains: List<u8> }
 
-fn Wounds.new(leaf: Leaf) -> Wounds {
+fn Wounds.new(leaf: Leaf, lines: Linework) -> Wounds {
   grid = leaf.grid
   blank = List.filled(grid.size(), u8(0))
   var wounds = Wounds { holes: blank, scars: blank, stains: blank }
-  for disc in leaf.past_bites().flat_map(bite => bite.discs) {
+  hits = leaf.past_bites().filter(bite => bite.discs.any(disc => reaches(disc, leaf, lines)))
+  for disc in hits.flat_map(bite => bite.discs) {
     dot = Segment { from: disc.center, to: disc.center }
     stroke(edit wounds.holes, grid, dot, disc.radius)
     stroke(edit wounds.scars, grid, dot, disc.radius + 2 * edging_radius(grid))
@@ -96,6 +98,16 @@ fn Wounds.new(leaf: Leaf) -> Wounds {
   }
 
   wounds
+}
+
+// Whether a disc is on the blade, or overlaps a cell of the rim, the stalk or any other vein.
+fn reaches(disc: Disc, leaf: Leaf, lines: Linework) -> Bool {
+  if encloses(leaf.outline.edge, disc.center) { return true }
+  reach = disc.radius + 0.71 / leaf.grid.scale
+  leaf.grid.cells_within(Bounds.around([disc.center]).padded(reach)).any(cell => {
+    distance(leaf.grid.center(cell), disc.center) < reach
+      and (lines.rim[cell] > 0 or lines.veins[cell] > 0)
+  })
 }
 
 // The radius of a vein that feeds this area, both in the page's units.
@@ -123,7 +135,7 @@ pub fn ppm(leaf: Leaf, lines: Linework, palette: Palette) -> List<u8> {
     leaf,
     lines,
     palette,
-    wounds: Wounds(leaf),
+    wounds: Wounds(leaf, lines),
     stalk_color: palette.vein_color(leaf.freshest_tissue()),
   }
 

@@ -17,3 +17,16 @@ test "the fineness is the designer's, or else 80" {
   expect parse(`{"outline": "M0 0 9 0 9 9", "fineness": 12}`).fineness == 12
   expect parse(`{"outline": "M0 0 9 0 9 9"}`).fineness == 80
 }
+
+const birch: [u8] = embed "../designs/birch.json"
+const maple: [u8] = embed "../designs/maple.json"
+const oak: [u8] = embed "../designs/oak.json"
+
+test "the sample designs are read, with their bites on the page" {
+  (source, fineness, bite_count) = each((birch, 60, 0), (maple, 80, 3), (oak, 100, 1))
+  chosen = parse(source)
+  expect chosen.fineness == fineness and chosen.bites.size == bite_count
+  for center in chosen.bites.map(bite => bite.discs[0].center) {
+    expect 0 < center.x < chosen.outline.page.x and 0 < center.y < chosen.outline.page.y
+  }
+}

@@ -7,8 +7,8 @@ import ./grid { Cell, Grid, Resolution }
 import ./outline { Outline }
 import ./survey { Reading, Survey }
 import ./tissue {
-  Remoteness, Stage, Supply, Tissue, aging_keeps_pace, autumn, max_remoteness, midwinter,
-  on_schedule, worn_tissue_stays_ahead,
+  Remoteness, Stage, Supply, Tissue, autumn, max_remoteness, midwinter, on_schedule,
+  worn_tissue_stays_ahead,
 }
 import ./veins { NodeId, Veins, stalk }
 
@@ -178,9 +178,7 @@ fn Leaf.age_to(edit self, day: Day) {
     worn_tissue_stays_ahead(pixel.tissue, @spring_remoteness[i], @day, day)
   }
 
-  prove every pixel in @pixels { pixel.tissue.aged(@day, day).keeps_pace(day) } by {
-    aging_keeps_pace(pixel.tissue, @day, day)
-  }
+  prove every pixel in @pixels { pixel.tissue.aged(@day, day).keeps_pace(day) }
 
   for edit pixel in @pixels { pixel.tissue = pixel.tissue.aged(@day, day) }
   @day = day

@@ -132,11 +132,6 @@ pub proof fn worn_tissue_stays_ahead(tissue: Tissue, remoteness: Remoteness, fro
     >= autumn_days * (base_pace + spared.remoteness)
 }
 
-pub proof fn aging_keeps_pace(tissue: Tissue, from: Day, to: Day) {
-  require from <= to, tissue.keeps_pace(from)
-  claim tissue.aged(from, to).keeps_pace(to)
-}
-
 pub proof fn cut_tissue_browns_ahead_of_schedule(
   tissue: Tissue,
   remoteness: Remoteness,

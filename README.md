@@ -12,7 +12,7 @@ Dates are `MM-DD`, in a year that starts on March 1. With none, you get eight th
 
     11-05.ppm: the stalk feeds 480865 of 972482 pixels (0 green, 480865 turning, 474456 brown, 17161 gone)
 
-`--size` is the picture's longer side, from 64 to 16384 pixels. At the default of 1600, the maple's year takes about a second. At the largest, one picture takes about a minute and 11 GB of memory. The exit code is 2 for a wrong design or command line, and 3 if a picture couldn't be saved.
+`--size` is the picture's longer side, from 64 to 16384 pixels. At the default of 1600, the maple's year takes about a second. At the largest, one picture takes about a minute and 11 GB of memory. Each day that has bites adds to the time: a hundred such days add about 8 seconds to the maple's year. The exit code is 2 for a wrong design or command line, and 3 if a picture couldn't be saved. If the lines can't be printed, it's 101, or a closed pipe stops the command.
 
 ## A design
 
@@ -30,11 +30,11 @@ Dates are `MM-DD`, in a year that starts on March 1. With none, you get eight th
 | `outline` | One shape as SVG path data (a path's `d`), in any units, with y going down. Arcs (`A`) aren't read. The stalk joins at its first point. This is the only field that's required. |
 | `colors` | Any of `spring`, `summer`, `gold`, `red`, `brown` (dead tissue), `vein` (living veins), `lace` (dead veins) and `background`, as opaque CSS colors. |
 | `bites` | Ragged holes, in the outline's units, each made on its date. |
-| `fineness` | About how many holes of the lace fit along the picture, from 8 to 400. It's 80 by default. Lower it for coarse cloth. |
+| `fineness` | About how many holes of the lace fit along the picture, from 8 to 400. It's 80 by default. Lower it for coarse cloth, though under about 20 little is left but the ribs and their branches. |
 
 ## What's proved
 
-These hold of any leaf, with any bites, on any date. They take as given each pixel's vein, its distances from the veins, and which pixels and pieces of vein a hole covers. Finding those is only tested, and the proofs stop before the painting and the printing.
+These hold of any leaf, with any bites, on any date. They take as given each pixel's vein and its remoteness, whether a hole has come between it and its vein, and which pixels and pieces of vein a hole covers. Finding those is only tested, and the proofs stop before the painting and the printing.
 
 - Every vein leads back to the stalk, and a vein works exactly when nothing on that way is severed.
 - Every pixel of a new leaf is fed. The load of the stalk, and of every other vein, is the exact count of the pixels that draw through it and are alive and not cut off. No pixel is counted twice.
@@ -42,17 +42,17 @@ These hold of any leaf, with any bites, on any date. They take as given each pix
 - No pixel ever goes back a stage (green, turning, brown, gone), so dead tissue never revives. The veins never move, and no pixel changes its vein.
 - From the day after a vein is severed, the tissue beyond it is further gone than in an unbitten leaf. It's dead within 30 days, and at least a day sooner than it would have been, unless it was due to die the next day.
 - Tissue that's cut off in any other way is dead 30 days after any date that shows it cut off. It's ahead of schedule in the same way, from the day after the latest bite.
-- No pixel is still green, or still alive, once a less remote one that isn't cut off has turned, or died. Of two that aren't cut off, the more remote also falls first, unless the leaf has taken a bite after September 1.
+- No pixel is still green, or still alive, once a less remote one that isn't cut off has turned, or died. Of two that aren't cut off, the more remote also falls no later, unless the leaf has taken a bite after September 1.
 - Tissue that isn't cut off is green until September, and all tissue is gone by December 21. No bite makes any of it last longer.
 - The tissue that the stalk takes its color from is alive whenever any is.
 
 ## What's only tested
 
-- Growing the veins: that they stay in the blade, serve all of it and close into a lace.
-- Finding the blade's pixels, each one's vein and its distances, and the shape of a hole.
+- Growing the veins: that they stay in the blade, go around its slits, serve all of it and close into a lace.
+- Finding the blade's pixels, each one's vein and its distances, and the shape of a hole. That a pixel's remoteness is what its distances call for, in spring and after each bite.
 - That a hole between a pixel and its vein cuts it off, that a bite cuts off nothing else, and that tissue which loses a large vein nearby turns sooner. Every pixel is compared with a slow model, in src/model.tests.
 - That a date's leaf doesn't depend on the other dates asked for, or on the order of the bites.
-- The painting: that each vein is as thick as its load calls for, that each pixel shows its own tissue in the right pigments, that veins and the stalk brown when they should, the holes and the rim, and that only the lace is left in winter.
+- The painting: that each vein is as thick as its load calls for, that each pixel shows its own tissue in the right pigments, that veins and the stalk brown when they should, the holes and the rim, that a bite which misses leaves no mark, and that only the lace is left in winter.
 - Reading designs and dates, that each file shows its own date, and the printed counts.
 
 Indexes and arithmetic that the compiler couldn't prove safe are checked at run time, and so is that the blade has pixels and that every one can reach a vein in spring. Nothing proves that the command ends, or that those checks never fail.

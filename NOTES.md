@@ -29,7 +29,7 @@
 - A vein is severed a whole piece at a time, so a sliver of tissue on the stalk's side of a hole, up to about 1/300 of the picture, may brown too.
 - A piece that's bitten free stays in the picture, and browns.
 - Veins keep the thickness that they had in spring. They're in the same places at any `--size`.
-- Veins go around a slit in the outline, unless it's narrower than about 1/300 of the picture, when they may cross it.
+- Veins go around a slit in the outline, unless it's narrower than about 1/250 of the picture, when they may cross it.
 - The blade's pixels are those inside the outline and those that it passes through. An outline that crosses itself is filled by the even-odd rule, so one that's traced twice is drawn as a bare line. The stalk's own pixels aren't counted.
 - Veins turn and brown with the tissue that they run through, or with the nearest where they overhang the blade. The stalk does so with the freshest tissue, so it's alive while it feeds any.
 - A thin rim in the lace's color runs around the blade and the stalk all year.

@@ -10,7 +10,7 @@ Grows the veins of a leaf inside your outline, and saves a PPM picture of that l
 
 Dates are `MM-DD`, in a year that starts on March 1. With none, you get eight that span the year. Each is saved as `MM-DD.ppm`, replacing any file of that name, and gets a line like this:
 
-    11-05.ppm: the stalk feeds 480865 of 972482 pixels (0 green, 480865 turning, 474456 brown, 17161 gone)
+    11-05.ppm: the stalk feeds 484202 of 972482 pixels (0 green, 484202 turning, 471119 brown, 17161 gone)
 
 `--size` is the picture's longer side, from 64 to 16384 pixels. At the default of 1600, the maple's year takes about a second. At the largest, one picture takes about a minute and 11 GB of memory. Each day that has bites adds to the time: a hundred such days add about 8 seconds to the maple's year. The exit code is 2 for a wrong design or command line, and 3 if a picture couldn't be saved. If the lines can't be printed, it's 101, or a closed pipe stops the command.
 

@@ -1,12 +1,7 @@
 # Notes
 
 ## Open questions
-- **Do all veins count alike in "how far from a working vein"?** Every pixel is close to some fine vein, so that distance alone would turn the whole leaf at once. Remoteness is therefore 1 × the distance to a working rib, plus 3 × that to a rib or a branch, plus 9 × that to any vein, all measured through uneaten tissue. The weights are in src/survey.stet.
-- **Can sap go around a bite?** No: the veins are a tree. Threads that meet in the lace only touch, and a pixel that loses its vein doesn't switch to another. One tie is let through: if a hole comes between a pixel and its working vein, but another way to a working vein is just as short as in spring, the pixel stays fed.
-- **How fast does a bite in autumn show?** At once. Tissue that it leaves more remote takes that day the color of other tissue as remote, so that green always leaves the most remote first. From October 19, that can brown a whole lobe on the bite's own date, though nothing falls at once. The alternative is to only speed the tissue up from that day, which leaves it greener for a while than tissue that's nearer a vein.
-- **Does the stalk still "feed" dead tissue?** No. Its load counts the pixels that are alive and not cut off, so it falls to 0 in autumn.
-- **Should the coarsest lace still be a net?** Branches are spaced the same at any fineness, so under about 20 few threads join them, and at 8 the winter leaf is a bare herringbone. The alternative is to space the branches wider too, or to refuse such a fineness.
-- **Whose calendar?** A northern one, from March 1 to the end of February, with no years. It can't be changed.
+- **What if a panel is shorter than a leaf's picture?** It's refused, as having room for fewer than two rows. Two rows of very narrow leaves could just fit there, side by side, but the rows' formula would put the later date nearer the neck, against rule 9.
 
 ## Rules that must always hold
 1. Before any damage, every vein leads back to the stalk, and the whole blade is fed.
@@ -16,8 +11,17 @@
 5. Dead tissue never revives.
 6. It's the same leaf on every date, whichever other dates I ask for.
 7. The year ends in a brown lace of veins.
+8. On a panel, no leaf crosses the stitching line, or comes nearer than `gap` to another.
+9. Every leaf on a panel matches its date's single picture pixel for pixel, and nothing dead revives from neck to hem.
 
 ## Other rules
+- The calendar is a northern one, from March 1 to the end of February, with no years. It can't be changed.
+- Remoteness is 1 × the distance to a working rib, plus 3 × that to a rib or a branch, plus 9 × that to any vein, all measured through uneaten tissue.
+- Sap can't go around a bite, since the veins are a tree. Threads that meet in the lace only touch, and a pixel that loses its vein doesn't switch to another. But if a hole comes between a pixel and its working vein, and another way to a working vein is just as short as in spring, the pixel stays fed.
+- A bite in autumn shows at once: tissue that it leaves more remote takes that day the color of other tissue as remote. From October 19, that can brown a whole lobe on the bite's own date, though nothing falls at once.
+- A bite after September 1 may change the order in which dead tissue falls.
+- The stalk's load counts the pixels that are alive and not cut off, so it falls to 0 in autumn.
+- Branches are spaced the same at any fineness, so under about 20 few threads join them, and at 8 the winter leaf is a bare herringbone.
 - The leaf is full-grown on March 1, and its green deepens until July 1.
 - The most remote tissue starts to turn on September 25, dies on October 19 and falls on November 7. Tissue on a rib does so on October 11, November 20 and December 21.
 - Remoteness is relative to the unbitten leaf's most remote pixel. Tissue that a bite leaves farther off than that counts as equally remote.
@@ -34,3 +38,14 @@
 - Veins turn and brown with the tissue that they run through, or with the nearest where they overhang the blade. The stalk does so with the freshest tissue, so it's alive while it feeds any.
 - A thin rim in the lace's color runs around the blade and the stalk all year.
 - The same design always gives the same pictures.
+
+### A panel
+- Each measure is first rounded to the nearest pixel, and so is the cutting line's millimeter. From there on, a pixel stands at its center, distances are straight lines, and divisions round down.
+- The picture is `hem` + 2 × `seam` wide and `length` + 2 × `seam` high, with the stitching line centered in it. A pixel that's exactly on that line is inside it.
+- The cloth is all that's inside the stitching line or within `seam` of it, so its corners are round. Its edges aren't blended.
+- A leaf is the single picture at a `--size` of `leaf`, w wide and h high. Only its own pixels are laid: those that its unbitten blade, rim, veins or stalk tint at all. It fits if none is outside the stitching line. Colors, bites and dates never change the layout.
+- Of n rows, row r (from 0) has its pictures' tops at `seam` + r × (`length` − h) / (n − 1).
+- Along a row, places repeat every w + `gap`. An even row has one with its left edge at (picture width − w) / 2, and an odd row is shifted right by (w + `gap`) / 2.
+- An even row's middle leaf is kept if it fits. All others go in pairs about the middle, kept only if both fit.
+- Counts of rows are tried from 2 up, stopping before the first that brings pixels of two leaves nearer than `gap`, even if a later one wouldn't. Empty rows are then dropped, and the others don't move.
+- The k dates are stops, in the year's order and without repeats. Of the m rows left, row r lies r × (k − 1) / (m − 1) stops along, keeping the fraction. Between two stops, it takes that fraction of the days between them, rounded down.

@@ -4,21 +4,25 @@ import ./bites { Bite }
 import ./calendar { Date }
 import ./geometry { point }
 import ./growth { Fineness }
+import ./measures { Measures }
 import ./outline { Outline }
 import ./pigments { Palette }
 import ./svg_path
 
-data DesignFile is Json {
+data DesignFile {
   outline: Text,
   colors: Palette = Palette {},
   bites: List<BiteEntry> = [],
   fineness: Fineness = 80,
+  panel: Measures?,
 }
+
+DesignFile is Json { null_is_none = false }
 
 data BiteEntry is Json { date: Date, x: F64, y: F64, radius: Radius }
 type Radius = F64 where it > 0, "must be more than 0"
 
-pub data Design { outline: Outline, palette: Palette, bites: List<Bite>, fineness: Fineness }
+pub data Design { outline: Outline, palette: Palette, bites: List<Bite>, fineness: Fineness, panel: Measures? }
 
 pub data BadDesign { message: Text }
 
@@ -33,7 +37,7 @@ pub fn parse(source: [u8]) -> Design {
 
   outline = Outline(corners) catch e { fail BadDesign { message: "outline: {e.message}" } }
   bites = file.bites.map(entry => place_bite(entry, outline))
-  Design { outline, palette: file.colors, bites, fineness: file.fineness }
+  Design { outline, palette: file.colors, bites, fineness: file.fineness, panel: file.panel }
 }
 
 fn place_bite(entry: BiteEntry, outline: Outline) -> Bite {

@@ -22,7 +22,13 @@ DesignFile is Json { null_is_none = false }
 data BiteEntry is Json { date: Date, x: F64, y: F64, radius: Radius }
 type Radius = F64 where it > 0, "must be more than 0"
 
-pub data Design { outline: Outline, palette: Palette, bites: List<Bite>, fineness: Fineness, panel: Measures? }
+pub data Design {
+  outline: Outline,
+  palette: Palette,
+  bites: List<Bite>,
+  fineness: Fineness,
+  panel: Measures?,
+}
 
 pub data BadDesign { message: Text }
 

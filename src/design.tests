@@ -18,6 +18,45 @@ test "the fineness is the designer's, or else 80" {
   expect parse(`{"outline": "M0 0 9 0 9 9"}`).fineness == 80
 }
 
+fn with_panel(panel: Str) -> Text { `{"outline": "M0 0 9 0 9 9", "panel": ` + panel + "}" }
+
+test "a panel is optional, and so are its seam, gap and dpi" {
+  expect parse(`{"outline": "M0 0 9 0 9 9"}`).panel is none
+  expect parse(with_panel(`{"length": 1300, "neck": 150, "hem": 750, "leaf": 100}`)).panel
+    == Measures { length: 1300, neck: 150, hem: 750, leaf: 100, seam: 15, gap: 5, dpi: 150 }
+
+  full = `{"length": 5000, "neck": 9, "hem": 9, "leaf": 1, "seam": 2, "gap": 3, "dpi": 600}`
+  expect parse(with_panel(full)).panel
+    == Measures { length: 5000, neck: 9, hem: 9, leaf: 1, seam: 2, gap: 3, dpi: 600 }
+}
+
+// Reads a panel that's right but for one measure, which is left out if its value is none.
+fn complaint(name: Str, value: Str?) -> Text {
+  var fields = [`"length": 90`, `"neck": 20`, `"hem": 40`, `"leaf": 15`]
+    .filter(field => not field.contains(name))
+    .map(field => "{field}")
+  if value is some(given) { fields.push("\"{name}\": {given}") }
+  _ = parse(with_panel("\{{fields.join(", ")}}")) catch e { return e.message }
+  "accepted"
+}
+
+test "a bad measure is named" {
+  name = each("length", "neck", "hem", "leaf", "seam", "gap", "dpi")
+  value = each("0", "-30", "5001", "30.5", `"30"`, "null")
+  expect complaint(name, value).starts_with("\"panel.{name}\": ")
+}
+
+test "a missing measure is named" {
+  name = each("length", "neck", "hem", "leaf")
+  expect complaint(name, none) == "\"panel.{name}\": is needed"
+}
+
+test "the dpi has its own range, the neck is at most the hem, and a panel can't be null" {
+  expect complaint("dpi", each("24", "601")) == `"panel.dpi": must be 25 to 600`
+  expect complaint("neck", "41") == `"panel": neck must be at most hem`
+  expect parse(with_panel("null")) fails BadDesign { .. }
+}
+
 const birch: [u8] = embed "../designs/birch.json"
 const maple: [u8] = embed "../designs/maple.json"
 const oak: [u8] = embed "../designs/oak.json"

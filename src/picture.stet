@@ -6,6 +6,7 @@ import ./geometry { Bounds, Point, Segment, distance, encloses, point }
 import ./grid { Cell, Grid }
 import ./leaf { Leaf }
 import ./pigments { Palette, ink }
+import ./silhouette { Silhouette }
 import ./tissue { Tissue }
 import ./veins { stalk }
 
@@ -77,6 +78,13 @@ fn find_overhangs(leaf: Leaf, lines: Linework, stalk_cover: [u8]) -> Map<Cell, I
   }
 
   overhangs
+}
+
+// The leaf's own pixels are those that its unbitten blade, rim, veins or stalk tint at all.
+pub fn Linework.silhouette(self, leaf: Leaf) -> Silhouette {
+  var is_own = List.filled_by(leaf.grid.size(), cell => @rim[cell] > 0 or @veins[cell] > 0)
+  for pixel in leaf.pixels { is_own[pixel.cell] = true }
+  Silhouette(leaf.grid.width, leaf.grid.height, is_own)
 }
 
 // Even in a small picture, a line along an edge has to hide the steps of the tissue's pixels.

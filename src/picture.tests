@@ -296,3 +296,21 @@ test "a rim of lace runs around the blade and the stalk, and the fine veins stop
   across.dedup()
   expect across == [false, true, false]
 }
+
+test "the silhouette is what the unbitten leaf tints, and bites tint nothing else" (
+  shape: Shape,
+  nibbles: [Nibble; 3],
+  day: Day,
+) {
+  white = colors.rgb(255, 255, 255)
+  palette = Palette { vein: white, lace: white, background: black }
+  var leaf = shape.leaf(bites: nibbles.map(nibble => nibble.bite()))
+  lines = Linework(leaf)
+  (own, unbitten) = (lines.silhouette(leaf), colors_of(leaf, lines, palette))
+  leaf.advance_to(day)
+  for cell, color in colors_of(leaf, lines, palette) {
+    is_own = own.lines[cell / own.width].any(run => run.from <= cell % own.width < run.to)
+    expect is_own == (unbitten[cell] != black)
+    expect is_own or color == black
+  }
+}

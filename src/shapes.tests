@@ -6,6 +6,7 @@ import ./grid { Resolution }
 import ./growth
 import ./leaf { Leaf }
 import ./outline { Outline }
+import ./silhouette { Silhouette }
 import ./svg_path
 import ./veins { Node, NodeId, Veins, stalk }
 
@@ -60,4 +61,27 @@ pub fn way_to_stalk(veins: Veins, start: NodeId) -> List<NodeId> {
   }
 
   way
+}
+
+pub type BlotSide = Int where 1 <= it <= 7
+
+// A tiny picture, in which any pixels at all are the leaf's own, so long as one is.
+pub data Blot { width: BlotSide, height: BlotSide, first: u8, others: List<u8> }
+
+fn Blot.is_own(self) -> List<Bool> {
+  var is_own = List.filled(@width * @height, false)
+  for dot in @others + [@first] { is_own[Int(dot) * 11 % is_own.size] = true }
+  is_own
+}
+
+pub fn Blot.silhouette(self) -> Silhouette { Silhouette(@width, @height, @is_own()) }
+
+// The x and y of each of the leaf's own pixels.
+pub fn Blot.pixels(self) -> List<(Int, Int)> {
+  var pixels = List<(Int, Int)>()
+  for cell, is_own in @is_own() {
+    if is_own { pixels.push((cell % @width, cell / @width)) }
+  }
+
+  pixels
 }

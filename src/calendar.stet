@@ -23,6 +23,20 @@ pub fn day_of(month: Int, day_of_month: Int) -> Day {
   date.day
 }
 
+// Returns so many days, evenly spaced along the stops from the first to the last.
+pub fn days_along(stops: [Day], count: Int) -> List<Day> {
+  require stops.size > 0, stops.is_sorted(), count >= 2
+
+  List.filled_by(count, step => day_between(stops, step * (stops.size - 1), count - 1))
+}
+
+// The day that's `parts / parts_per_stop` stops along, keeping the fraction.
+fn day_between(stops: [Day], parts: Int, parts_per_stop: Int) -> Day {
+  (stop, beyond) = (parts / parts_per_stop, parts % parts_per_stop)
+  if beyond == 0 { return stops[stop] }
+  stops[stop] + (stops[stop + 1] - stops[stop]) * beyond / parts_per_stop
+}
+
 pub Date is Shown {
   fn text(self) -> Text {
     date = time.Date.from_day_number(first_day + @day)

@@ -286,6 +286,11 @@ pub fn Leaf.count(self, stage: Stage) -> Int {
   @pixels.count(pixel => pixel.tissue.stage() == stage)
 }
 
+pub fn Leaf.summary(self) -> Text {
+  stages = Stage.all.map(stage => "{@count(stage)} {stage.name}").join(", ")
+  "the stalk feeds {@loads()[stalk]} of {@pixels.size} pixels ({stages})"
+}
+
 // The position in `pixels` of the first one that's in this cell or a later one.
 pub fn Leaf.first_pixel_from(self, cell: Cell) -> Int {
   @pixels.partition_point(pixel => pixel.cell < cell)

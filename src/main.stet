@@ -8,8 +8,6 @@ import ./grid { Resolution }
 import ./growth
 import ./leaf { Leaf }
 import ./picture { Linework }
-import ./tissue { Stage }
-import ./veins { stalk }
 
 // Grows a leaf's veins, and saves a picture of the leaf at each date, from spring to skeleton.
 data Options {
@@ -51,13 +49,8 @@ fn draw_year(chosen: Design, days: [Day], size: Resolution, folder: Path) {
     leaf.advance_to(day)
     name = "{Date { day }}.ppm"
     io.save("{folder}/{name}", picture.ppm(leaf, lines, chosen.palette))
-    Console.print("{name}: {summary(leaf)}")
+    Console.print("{name}: {leaf.summary()}")
   }
-}
-
-fn summary(leaf: Leaf) -> Text {
-  stages = Stage.all.map(stage => "{leaf.count(stage)} {stage.name}").join(", ")
-  "the stalk feeds {leaf.loads()[stalk]} of {leaf.pixels.size} pixels ({stages})"
 }
 
 fn main() -> u8 {

@@ -147,12 +147,17 @@ pub fn ppm(leaf: Leaf, lines: Linework, palette: Palette) -> List<u8> {
     stalk_color: palette.vein_color(leaf.freshest_tissue()),
   }
 
-  header = "P6\n{grid.width} {grid.height}\n255\n"
+  encode(grid.width, grid.height, (y, edit row) => painter.paint_row(y * grid.width, edit row))
+}
+
+// Makes a PPM file. `paint` is given each y, and fills in three bytes for each pixel there.
+pub fn encode(width: Int, height: Int, paint: pure fn(Int, edit [u8])) -> List<u8> {
+  header = "P6\n{width} {height}\n255\n"
   var file = copy header.bytes
-  file.grow_by(3 * grid.size(), 0)
+  file.grow_by(3 * width * height, 0)
   file[header.size..].parallel_chunks(
-    3 * grid.width,
-    (start, edit row) => painter.paint_row(start / 3, edit row),
+    3 * width,
+    (start, edit row) => paint(start / (3 * width), edit row),
   )
   file
 }

@@ -1,0 +1,105 @@
+// Draws a cloak panel: rows of one leaf, which passes through the year from the neck to the hem.
+import colors
+import ./calendar { Day, days_along }
+import ./cloth { Cloth, Zone, max_side }
+import ./design { BadDesign, Design }
+import ./grid { Grid, Resolution }
+import ./growth
+import ./layout { Layout, Row, nest }
+import ./leaf { Leaf }
+import ./measures { Measures }
+import ./picture { Linework }
+import ./pigments { Palette }
+
+pub data DrawnRow { day: Day, leaves: Int, summary: Text }
+
+pub data Panel { cloth: Cloth, rows: List<DrawnRow>, ppm: List<u8> }
+
+// `stops` are in the year's order.
+pub fn draw(chosen: Design, measures: Measures, stops: [Day]) -> Panel {
+  (size, cloth) = (leaf_size(measures), cut_cloth(measures))
+
+  // On a panel that's shorter than a leaf's picture, later rows would be nearer the neck.
+  if cloth.length < Grid(chosen.outline, size).height { fail too_few_rows }
+
+  grown = growth.grow(chosen.outline, chosen.fineness)
+  var leaf = Leaf(chosen.outline, grown, chosen.bites, size)
+  lines = Linework(leaf)
+  layout = nest(cloth, lines.silhouette(leaf), measures.pixels(measures.gap)) else fail too_few_rows
+
+  var ppm = bare_cloth(cloth, chosen.palette), single = List<u8>(), rows = List<DrawnRow>()
+  for number, day in days_along(stops, layout.rows.size) {
+    if number == 0 or day != leaf.day {
+      leaf.advance_to(day)
+      single = picture.ppm(leaf, lines, chosen.palette)
+    }
+
+    lay_row(edit ppm, single, layout, layout.rows[number])
+    rows.push(DrawnRow { day, leaves: layout.rows[number].count, summary: leaf.summary() })
+  }
+
+  Panel { cloth, rows, ppm }
+}
+
+const too_few_rows = BadDesign { message: "panel: there's room for fewer than two rows" }
+
+fn leaf_size(measures: Measures) -> Resolution {
+  size = measures.pixels(measures.leaf)
+  Resolution.of(size)
+    else fail BadDesign { message: "panel: leaf comes to {size} pixels, and must be 64 to 16384" }
+}
+
+fn cut_cloth(measures: Measures) -> Cloth {
+  length = measures.pixels(measures.length)
+  (hem, seam) = (measures.pixels(measures.hem), measures.pixels(measures.seam))
+  (width, height) = (hem + 2 * seam, length + 2 * seam)
+  if max(width, height) > max_side {
+    longer = if width > height { "hem" } else { "length" }
+    fail BadDesign {
+      message: "panel: the picture would be {width} x {height} pixels, which is over {max_side}; "
+        + "lower {longer}, seam or dpi",
+    }
+  }
+
+  Cloth {
+    length,
+    neck: measures.pixels(measures.neck),
+    hem,
+    seam,
+    cutting_line: measures.pixels(1),
+  }
+}
+
+fn bare_cloth(cloth: Cloth, palette: Palette) -> List<u8> {
+  picture.encode(cloth.width(), cloth.height(), (y, edit line) => {
+    for x in 0..cloth.width() {
+      color = zone_color(cloth.zone(x, y), palette)
+      line[3 * x..3 * x + 3].copy_from([color.red(), color.green(), color.blue()])
+    }
+  })
+}
+
+fn zone_color(zone: Zone, palette: Palette) -> colors.Color {
+  match zone {
+    :ground => palette.background
+    :cutting_line => palette.lace
+    :waste => colors.rgb(255, 255, 255)
+  }
+}
+
+// Copies the leaf's own pixels from the PPM `single` to each of the row's places in the PPM
+// `panel`.
+fn lay_row(edit panel: [u8], single: [u8], layout: Layout, row: Row) {
+  (cloth, shape) = (layout.cloth, layout.shape)
+  source = single.last_items(3 * shape.width * shape.height())
+  edit target = panel[panel.size - 3 * cloth.width() * cloth.height()..]
+  for y, line in shape.lines {
+    for run in line {
+      pixels = source[3 * (y * shape.width + run.from)..3 * (y * shape.width + run.to)]
+      for place in 0..row.count {
+        start = 3 * ((row.top + y) * cloth.width() + layout.left(row, place) + run.from)
+        target[start..start + pixels.size].copy_from(pixels)
+      }
+    }
+  }
+}

@@ -4,5 +4,6 @@
     {"date": "06-10", "x": 806, "y": 512, "radius": 34},
     {"date": "07-02", "x": 175, "y": 670, "radius": 58},
     {"date": "07-05", "x": 440, "y": 325, "radius": 18}
-  ]
+  ],
+  "panel": {"length": 1300, "neck": 150, "hem": 750, "leaf": 100}
 }

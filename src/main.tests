@@ -86,6 +86,7 @@ table Mistake | fields: Text                              | message: Str {
   no_radius   | bitten_kite("0")                          | `"bites[0].radius": must be more than 0`
   huge_bite   | bitten_kite("1e300")                      | `the bite on 05-02: its numbers are too large`
   too_coarse  | kite + `, "fineness": 7`                  | `"fineness": must be 8 to 400`
+  bad_measure | kite + panel_of(`"length": 0`)            | `"panel.length": must be 1 to 5000`
 }
 
 test "a mistake in the design is named, and nothing is drawn" with scenarios {
@@ -105,5 +106,129 @@ test "a wrong command line exits with 2, and output that can't be saved with 3" 
 
     write_file("taken", "")
     expect run_command("design -o taken --size 64").exit_code == 3
+  })
+}
+
+const oval = `"outline": "M50 100 C0 90 10 30 50 0 C90 30 100 90 50 100Z"`
+
+fn panel_of(measures: Str) -> Text { `, "panel": {` + measures + "}" }
+
+const flared = panel_of(`"length": 600, "neck": 120, "hem": 400, "leaf": 100, "dpi": 50`)
+
+test "a panel passes through the usual eight dates, and is all that's saved" with scenarios {
+  with_design(oval + `, "fineness": 30` + flared, () => {
+    expect run_command("design --panel --out o") == CommandResult {
+      stdout: """
+        panel.ppm: 847 x 1241 pixels at 50 dpi
+        row 1, 03-20, 1 across: the stalk feeds 11370 of 11370 pixels (11370 green, 0 turning, 0 brown, 0 gone)
+        row 2, 07-15, 2 across: the stalk feeds 11370 of 11370 pixels (11370 green, 0 turning, 0 brown, 0 gone)
+        row 3, 10-05, 3 across: the stalk feeds 11370 of 11370 pixels (2766 green, 8604 turning, 0 brown, 0 gone)
+        row 4, 10-13, 2 across: the stalk feeds 11370 of 11370 pixels (0 green, 11370 turning, 0 brown, 0 gone)
+        row 5, 10-22, 3 across: the stalk feeds 11308 of 11370 pixels (0 green, 11308 turning, 62 brown, 0 gone)
+        row 6, 11-05, 4 across: the stalk feeds 4534 of 11370 pixels (0 green, 4534 turning, 6836 brown, 0 gone)
+        row 7, 11-25, 5 across: the stalk feeds 0 of 11370 pixels (0 green, 0 turning, 6950 brown, 4420 gone)
+        row 8, 12-21, 4 across: the stalk feeds 0 of 11370 pixels (0 green, 0 turning, 0 brown, 11370 gone)
+
+        """,
+    }
+
+    expect saved("o/panel.ppm").starts_with("P6\n847 1241\n255\n")
+    expect whole_year.all(day => read_file_bytes("o/{Date { day }}.ppm") is none)
+  })
+}
+
+test "a panel's dates are stops, in order and without repeats, and its bites show" with scenarios {
+  fields = `"outline": "M50 80 C10 120 -20 50 50 0 C120 50 90 120 50 80 Z", "fineness": 30, `
+    + `"bites": [{"date": "06-10", "x": 50, "y": 30, "radius": 4}]`
+    + panel_of(`"length": 200, "neck": 130, "hem": 130, "leaf": 40, "seam": 10, "gap": 3`)
+  with_design(fields, () => {
+    expect run_command("design 12-21 06-01 07-01 06-01 --panel --out o") == CommandResult {
+      stdout: """
+        panel.ppm: 886 x 1299 pixels at 150 dpi
+        row 1, 06-01, 3 across: the stalk feeds 27541 of 27541 pixels (27541 green, 0 turning, 0 brown, 0 gone)
+        row 2, 06-16, 2 across: the stalk feeds 23878 of 27541 pixels (24144 green, 3215 turning, 0 brown, 182 gone)
+        row 3, 07-01, 3 across: the stalk feeds 23878 of 27541 pixels (23878 green, 0 turning, 3481 brown, 182 gone)
+        row 4, 09-25, 2 across: the stalk feeds 23878 of 27541 pixels (23860 green, 18 turning, 3481 brown, 182 gone)
+        row 5, 12-21, 3 across: the stalk feeds 0 of 27541 pixels (0 green, 0 turning, 0 brown, 27541 gone)
+
+        """,
+    }
+  })
+}
+
+test "in a pointed panel, the year starts at the first row that isn't empty" with scenarios {
+  pointed = `"length": 400, "neck": 1, "hem": 170, "leaf": 80, "seam": 5, "gap": 2, "dpi": 127`
+  with_design(oval + `, "fineness": 20` + panel_of(pointed), () => {
+    expect run_command("design 10-01 02-29 --panel --out o") == CommandResult {
+      stdout: """
+        panel.ppm: 900 x 2050 pixels at 127 dpi
+        row 1, 10-01, 1 across: the stalk feeds 46402 of 46402 pixels (32720 green, 13682 turning, 0 brown, 0 gone)
+        row 2, 11-20, 1 across: the stalk feeds 0 of 46402 pixels (0 green, 0 turning, 38597 brown, 7805 gone)
+        row 3, 01-09, 2 across: the stalk feeds 0 of 46402 pixels (0 green, 0 turning, 0 brown, 46402 gone)
+        row 4, 02-29, 3 across: the stalk feeds 0 of 46402 pixels (0 green, 0 turning, 0 brown, 46402 gone)
+
+        """,
+    }
+  })
+}
+
+test "without --panel, a panel changes nothing, even one that couldn't be drawn" with scenarios {
+  unfit = panel_of(`"length": 1, "neck": 1, "hem": 5000, "leaf": 1, "dpi": 600`)
+  with_design(oval + `, "fineness": 30` + each(flared, unfit), () => {
+    expect run_command("design 10-05 --size 197 --out o") == CommandResult {
+      stdout: """
+        10-05.ppm: the stalk feeds 11370 of 11370 pixels (2766 green, 8604 turning, 0 brown, 0 gone)
+
+        """,
+    }
+
+    expect read_file_bytes("o/panel.ppm") is none
+  })
+}
+
+test "a panel that can't be drawn is refused, with the reason" with scenarios {
+  (measures, message) = each(
+    ("", `"panel": is needed for --panel`),
+    (
+      `"length": 600, "neck": 401, "hem": 400, "leaf": 100, "dpi": 50`,
+      `"panel": neck must be at most hem`,
+    ),
+    (
+      `"length": 600, "neck": 20, "hem": 30, "leaf": 100, "dpi": 50`,
+      "panel: there's room for fewer than two rows",
+    ),
+    (
+      `"length": 600, "neck": 20, "hem": 30, "leaf": 10`,
+      "panel: leaf comes to 59 pixels, and must be 64 to 16384",
+    ),
+    (
+      `"length": 4000, "neck": 20, "hem": 30, "leaf": 20`,
+      "panel: the picture would be 355 x 23800 pixels, which is over 20000; lower length, seam or dpi",
+    ),
+  )
+
+  with_design(if measures == "" { oval } else { oval + panel_of(measures) }, () => {
+    expect run_command("design --panel --out o")
+      == CommandResult { exit_code: 2, stderr: "leaf: design: {message}\n" }
+    expect read_file_bytes("o/panel.ppm") is none
+  })
+}
+
+test "--panel refuses any --size, even the default" with scenarios {
+  size = each(800, 1600)
+  with_design(oval + flared, () => {
+    refusal = run_command("design --panel --size {size} --out o")
+    expect refusal.exit_code == 2 and refusal.stdout == ""
+    expect refusal.stderr.contains("--size can't be used with --panel")
+    expect read_file_bytes("o/panel.ppm") is none
+  })
+}
+
+test "a panel that can't be saved exits with 3, and prints no rows" with scenarios {
+  small = panel_of(`"length": 200, "neck": 80, "hem": 80, "leaf": 65, "dpi": 25`)
+  with_design(kite + `, "fineness": 10` + small, () => {
+    write_file("taken", "")
+    failed = run_command("design --panel --out taken")
+    expect failed.exit_code == 3 and failed.stdout == ""
   })
 }

@@ -26,6 +26,8 @@ pub fn day_of(month: Int, day_of_month: Int) -> Day {
 // Returns so many days, evenly spaced along the stops from the first to the last.
 pub fn days_along(stops: [Day], count: Int) -> List<Day> {
   require stops.size > 0, stops.is_sorted(), count >= 2
+  claim result.size == count and result.is_sorted()
+  claim result.first() == stops.first() and result.last() == stops.last()
 
   List.filled_by(count, step => day_between(stops, step * (stops.size - 1), count - 1))
 }

@@ -17,9 +17,17 @@ pub fn Cloth.width(self) -> Int { @hem + 2 * @seam }
 
 pub fn Cloth.height(self) -> Int { @length + 2 * @seam }
 
+// Whether a pixel's center is inside the stitching line, or on it.
+pub spec fn Cloth.encloses(self, x: Int, y: Int) -> Bool {
+  // In half pixels, from the middle of the neck.
+  (across, down) = (2 * (x - @seam) + 1 - @hem, 2 * (y - @seam) + 1)
+  0 <= down <= 2 * @length and (max(across, -across) - @neck) * 2 * @length <= (@hem - @neck) * down
+}
+
 // How many pixels are outside the stitching line at each end of this line of the picture.
 pub fn Cloth.inset(self, y: Int) -> Int {
   require @seam <= y < @seam + @length
+  claim every x: Int { @encloses(x, y) == (result <= x < @width() - result) }
 
   across = @neck + (@hem - @neck) * (2 * (y - @seam) + 1) / (2 * @length)
   (@width() - across) / 2

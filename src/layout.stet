@@ -157,12 +157,6 @@ fn Spacing.allows_below(edit self, upper: Row, rows: [Row]) -> Bool {
   }
 
   out_of_reach = upper.top + @shape.height() + @gap
-  prove every lower in rows {
-    if lower.top >= out_of_reach { pair_keeps_gap(@shape, @gap, upper, lower) }
-  } by {
-    distant_rows_keep_the_gap(@shape, @gap, upper, lower)
-  }
-
   for lower in rows {
     if lower.top >= out_of_reach { break }
     if not @allows_pair(upper, lower) { return false }

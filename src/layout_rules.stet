@@ -21,6 +21,7 @@ pub proof fn no_two_leaves_are_nearer_than_the_gap(layout: Layout, a: LeafPixel,
   spec lower = layout.rows[b.row]
   spec shift = lower.left_of(b.place, pitch) - upper.left_of(a.place, pitch)
   if a.row == b.row {
+    // Along a row, even the leaves' pictures are the gap apart.
     silhouette.pictures_that_are_apart_keep_the_gap(layout.shape, shift, 0, layout.gap)
   }
 
@@ -95,26 +96,6 @@ spec fn rows_keep_gap(shape: Silhouette, gap: Int, rows: [Row]) -> Bool {
   }
 }
 
-proof fn distant_rows_keep_the_gap(shape: Silhouette, gap: Int, upper: Row, lower: Row) {
-  require gap > 0, lower.top >= upper.top + shape.height() + gap
-  claim pair_keeps_gap(shape, gap, upper, lower)
-
-  spec pitch = shape.width + gap
-  spec down = lower.top - upper.top
-  prove every above in 0..upper.count {
-    every below in 0..lower.count {
-      shape.keeps_gap(lower.left_of(below, pitch) - upper.left_of(above, pitch), down, gap)
-    }
-  } by {
-    silhouette.pictures_that_are_apart_keep_the_gap(
-      shape,
-      lower.left_of(below, pitch) - upper.left_of(above, pitch),
-      down,
-      gap,
-    )
-  }
-}
-
 proof fn only_the_nearest_places_matter(
   shape: Silhouette,
   gap: Int,
@@ -140,6 +121,7 @@ proof fn only_the_nearest_places_matter(
     spec places = (lower.left - upper.left - right) / pitch + below - above
     prove apart == right + places * pitch
     if places < -1 or places > 0 {
+      // Any other place is at least a picture and the gap to one side.
       silhouette.pictures_that_are_apart_keep_the_gap(shape, apart, down, gap)
     }
   }

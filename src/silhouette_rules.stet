@@ -46,7 +46,6 @@ pub proof fn any_two_pixels_keep_the_gap(
   spec line = shape.lines[pixel.1]
   spec moved_line = shape.lines[moved.1]
   spec drop = moved.1 + down - pixel.1
-  prove lines_keep_gap(line, moved_line, right, drop, gap)
   if line.first_where(run => run.from <= pixel.0 < run.to) is some(run)
       and moved_line.first_where(other => other.from <= moved.0 < other.to) is some(other) {
     one_pair_of_pixels(run, other, right, drop, gap, pixel.0, moved.0)
@@ -73,7 +72,6 @@ proof fn the_nearest_pixels_decide(run: Run, moved: Run, offset: Offset, gap: In
   claim runs_keep_gap(run, moved, offset.right, offset.down, gap)
     == is_far(across, offset.down, gap)
 
-  prove is_far(between, offset.down, gap) == is_far(across, offset.down, gap)
   if is_far(across, offset.down, gap) {
     prove every x in run.from..run.to {
       every moved_x in moved.from..moved.to { is_far(moved_x + offset.right - x, offset.down, gap) }

@@ -29,6 +29,9 @@ pub fn Layout.left(self, row: Row, place: Int) -> Int {
 // Tries ever more rows, until leaves come too near. Returns none if that leaves fewer than two.
 pub fn nest(cloth: Cloth, shape: Silhouette, gap: Int) -> Layout? {
   require gap > 0, shape.height() <= cloth.length
+  claim if result is some(found) {
+    found.cloth == cloth and identical(found.shape, shape) and found.gap == gap
+  }
 
   levels = List.filled_by(cloth.length - shape.height() + 1, drop => {
     Level(cloth, shape, gap, cloth.seam + drop)

@@ -47,6 +47,15 @@ test "each leaf is its date's single picture, and every other pixel is bare clot
   expect colors_of(drawn.ppm, 237, 257) == wanted
 }
 
+test "colors, bites and dates never change the rows, and a single date serves them all" {
+  white = colors.rgb(255, 255, 255)
+  unseen = Palette { vein: white, lace: white, background: white }
+  plain = draw(design_of(:star), small, [0, 200])
+  ruined = draw(design_of(:star, bitten, unseen), small, [365])
+  expect ruined.rows.map(row => row.leaves) == plain.rows.map(row => row.leaves)
+  expect ruined.rows.all(row => row.day == 365)
+}
+
 test "the leaf must come to 64 to 16384 pixels" {
   expect leaf_size(Measures { ..small, leaf: 65, dpi: 25 }) == 64
   expect leaf_size(Measures { ..small, leaf: 64, dpi: 25 }) fails BadDesign { .. }

@@ -1,12 +1,13 @@
 # One Leaf, Four Seasons
 
-Grows the veins of a leaf inside your outline, and saves a PPM picture of that leaf at each date you ask for. It goes from spring green through gold and red to a brown lace of veins. The green leaves the tissue farthest from a working vein first, and whatever an insect's bite cuts off browns early.
+Grows the veins of a leaf inside your outline, and saves a PPM picture of that leaf at each date you ask for. It goes from spring green through gold and red to a brown lace of veins. The green leaves the tissue farthest from a working vein first, and whatever an insect's bite cuts off browns early. It can also lay out a whole cloak panel, with spring at the neck and lace at the hem.
 
 ## Running it
 
     stet build
     tmp/main designs/maple.json --out tmp/maple
     tmp/main designs/oak.json 04-01 10-08 01-15 --size 4000 --out tmp/oak
+    tmp/main designs/maple.json --panel --out tmp/cloak
 
 Dates are `MM-DD`, in a year that starts on March 1. With none, you get eight that span the year. Each is saved as `MM-DD.ppm`, replacing any file of that name, and gets a line like this:
 
@@ -31,6 +32,32 @@ Dates are `MM-DD`, in a year that starts on March 1. With none, you get eight th
 | `colors` | Any of `spring`, `summer`, `gold`, `red`, `brown` (dead tissue), `vein` (living veins), `lace` (dead veins) and `background`, as opaque CSS colors. |
 | `bites` | Ragged holes, in the outline's units, each made on its date. |
 | `fineness` | About how many holes of the lace fit along the picture, from 8 to 400. It's 80 by default. Lower it for coarse cloth, though under about 20 little is left but the ribs and their branches. |
+| `panel` | The measures of a cloak panel, for `--panel`. A bad or missing measure is refused even without it. |
+
+## A cloak panel
+
+```json
+"panel": {"length": 1300, "neck": 150, "hem": 750, "leaf": 100, "seam": 15, "gap": 5, "dpi": 150}
+```
+
+| Measure | What it is |
+|-|-|
+| `length`, `neck`, `hem` | The stitching line: a trapezoid's height, and its widths on top and below. `neck` is at most `hem`. |
+| `leaf` | The longer side of one leaf's picture. |
+| `seam` | How far the cloth goes beyond the stitching line, 15 by default. Its outermost millimeter is a cutting line in the lace color, and beyond that the picture is white. |
+| `gap` | The least distance between two leaves, 5 by default. |
+| `dpi` | Pixels to the inch, from 25 to 600, and 150 by default. A PPM doesn't record it, so print at this setting to get the true size. |
+
+All but `dpi` are whole millimeters from 1 to 5000.
+
+With `--panel`, only `panel.ppm` is saved. Staggered rows of leaves are added until one more would bring two leaves nearer than `gap`. The dates you ask for, or the usual eight, are evenly spaced stops from the first row to the last, and rows between them get the days between. Each row gets a line, with the counts for one leaf:
+
+    panel.ppm: 4607 x 7855 pixels at 150 dpi
+    row 1, 03-20, 1 across: the stalk feeds 133585 of 133585 pixels (133585 green, 0 turning, 0 brown, 0 gone)
+
+It exits with 2 and saves nothing if there's no `panel`, any `--size`, a `leaf` outside 64 to 16384 pixels, a picture over 20000 pixels either way, or room for fewer than two rows.
+
+The maple's panel takes under a second. The largest is a file of 1.2 GB, which takes a few seconds and that much memory, or about 25 seconds and 5 GB with leaves half its length.
 
 ## What's proved
 
@@ -46,6 +73,12 @@ These hold of any leaf, with any bites, on any date. They take as given each pix
 - Tissue that isn't cut off is green until September, and all tissue is gone by December 21. No bite makes any of it last longer.
 - The tissue that the stalk takes its color from is alive whenever any is.
 
+These hold of any panel's layout. They take as given the measures in pixels and which pixels are the leaf's own, and they too stop before the painting.
+
+- No pixel of a leaf is placed outside the stitching line, or nearer than `gap` to a pixel of another leaf.
+- There are at least two rows, none is empty, and none is above the one before it.
+- The rows' dates run from the first stop to the last, and never go back.
+
 ## What's only tested
 
 - Growing the veins: that they stay in the blade, go around its slits, serve all of it and close into a lace.
@@ -54,5 +87,7 @@ These hold of any leaf, with any bites, on any date. They take as given each pix
 - That a date's leaf doesn't depend on the other dates asked for, or on the order of the bites.
 - The painting: that each vein is as thick as its load calls for, that each pixel shows its own tissue in the right pigments, that veins and the stalk brown when they should, the holes and the rim, that a bite which misses leaves no mark, and that only the lace is left in winter.
 - Reading designs and dates, that each file shows its own date, and the printed counts.
+- That a panel has just the rows and the leaves that NOTES.md calls for, and is only refused when it should be. Layouts are compared with a slow model, in src/layout.tests.
+- A panel's size, seam and cutting line, which pixels are a leaf's own, and each row's exact date. That every leaf is painted in its place and matches its date's single picture, which is what keeps dead tissue from reviving down the panel.
 
 Indexes and arithmetic that the compiler couldn't prove safe are checked at run time, and so is that the blade has pixels and that every one can reach a vein in spring. Nothing proves that the command ends, or that those checks never fail.

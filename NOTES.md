@@ -1,7 +1,7 @@
 # Notes
 
 ## Open questions
-- **What if a panel is shorter than a leaf's picture?** It's refused, as having room for fewer than two rows. Two rows of very narrow leaves could just fit there, side by side, but the rows' formula would put the later date nearer the neck, against rule 9.
+- **What if a ripple would take a leaf past the date of the row below?** The ticket doesn't say, and its dates could then break rule 9. So the leaf goes past that date only for as long as no more of its blade dies, falls or is eaten, and stays at the last such day. That flattens the ripple where autumn's rows are close in date. Living tissue isn't held back, so a leaf by the seam may be redder than the middle of the row below. Would you rather that no leaf ever passed the next row's date?
 
 ## Rules that must always hold
 1. Before any damage, every vein leads back to the stalk, and the whole blade is fed.
@@ -13,6 +13,8 @@
 7. The year ends in a brown lace of veins.
 8. On a panel, no leaf crosses the stitching line, or comes nearer than `gap` to another.
 9. Every leaf on a panel matches its date's single picture pixel for pixel, and nothing dead revives from neck to hem.
+10. A ripple never moves, adds or drops a leaf. With none, or one of 0, every leaf has its row's date.
+11. A row's line gives the dates that are really on the cloth.
 
 ## Other rules
 - The calendar is a northern one, from March 1 to the end of February, with no years. It can't be changed.
@@ -44,8 +46,13 @@
 - The picture is `hem` + 2 × `seam` wide and `length` + 2 × `seam` high, with the stitching line centered in it. A pixel that's exactly on that line is inside it.
 - The cloth is all that's inside the stitching line or within `seam` of it, so its corners are round. Its edges aren't blended.
 - A leaf is the single picture at a `--size` of `leaf`, w wide and h high. Only its own pixels are laid: those that its unbitten blade, rim, veins or stalk tint at all. It fits if none is outside the stitching line. Colors, bites and dates never change the layout.
+- A panel that's shorter than a leaf's picture is refused, as having room for fewer than two rows.
 - Of n rows, row r (from 0) has its pictures' tops at `seam` + r × (`length` − h) / (n − 1).
 - Along a row, places repeat every w + `gap`. An even row has one with its left edge at (picture width − w) / 2, and an odd row is shifted right by (w + `gap`) / 2.
 - An even row's middle leaf is kept if it fits. All others go in pairs about the middle, kept only if both fit.
 - Counts of rows are tried from 2 up, stopping before the first that brings pixels of two leaves nearer than `gap`, even if a later one wouldn't. Empty rows are then dropped, and the others don't move.
 - The k dates are stops, in the year's order and without repeats. Of the m rows left, row r lies r × (k − 1) / (m − 1) stops along, keeping the fraction. Between two stops, it takes that fraction of the days between them, rounded down.
+- `ripple` is a whole number of days from 0 to 30, and 0 by default. Any other value is refused like a bad measure. Without `--panel`, it changes nothing.
+- A row's middle leaf, or its middle pair, has the row's date. Going outward, each pair is `ripple` days later than the leaves just inside it. Leaves may pass the last stop, but one that would pass 02-29 stays there.
+- For rule 9, a leaf is compared with every leaf of every lower row, and not just those straight below it. Tissue that has fallen or been eaten mustn't come back, even brown. The last row is never held back.
+- A row's line gives its outermost leaves' date too, if that's later than its middle's. The counts are the middle leaf's.

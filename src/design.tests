@@ -57,6 +57,17 @@ test "the dpi has its own range, the neck is at most the hem, and a panel can't 
   expect parse(with_panel("null")) fails BadDesign { .. }
 }
 
+test "a ripple is a whole number of days from 0 to 30, and 0 by default" {
+  needed = `{"length": 90, "neck": 20, "hem": 40, "leaf": 15`
+  expect parse(with_panel(needed + "}")).panel?.ripple == 0
+  for days in [0, 1, 30] {
+    expect parse(with_panel(needed + ", \"ripple\": {days}}")).panel?.ripple == days
+  }
+
+  wrong = each("-1", "31", "2.5", `"3"`, "true", "null")
+  expect complaint("ripple", wrong).starts_with(`"panel.ripple": `)
+}
+
 const birch: [u8] = embed "../designs/birch.json"
 const maple: [u8] = embed "../designs/maple.json"
 const oak: [u8] = embed "../designs/oak.json"

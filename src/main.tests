@@ -174,7 +174,7 @@ test "in a pointed panel, the year starts at the first row that isn't empty" wit
 
 test "without --panel, a panel changes nothing, even one that couldn't be drawn" with scenarios {
   unfit = panel_of(`"length": 1, "neck": 1, "hem": 5000, "leaf": 1, "dpi": 600`)
-  with_design(oval + `, "fineness": 30` + each(flared, unfit), () => {
+  with_design(oval + `, "fineness": 30` + each(flared, flared_with_ripple(3), unfit), () => {
     expect run_command("design 10-05 --size 197 --out o") == CommandResult {
       stdout: """
         10-05.ppm: the stalk feeds 11370 of 11370 pixels (2766 green, 8604 turning, 0 brown, 0 gone)
@@ -211,6 +211,23 @@ test "a panel that can't be drawn is refused, with the reason" with scenarios {
     expect run_command("design --panel --out o")
       == CommandResult { exit_code: 2, stderr: "leaf: design: {message}\n" }
     expect read_file_bytes("o/panel.ppm") is none
+  })
+}
+
+fn flared_with_ripple(days: Int) -> Text {
+  panel_of(`"length": 600, "neck": 120, "hem": 400, "leaf": 100, "dpi": 50, "ripple": ` + "{days}")
+}
+
+test "a bad ripple is refused, with or without --panel" with scenarios {
+  with_design(oval + flared_with_ripple(each(31, -1)), () => {
+    for command in ["design --panel --out o", "design 10-05 --out o"] {
+      expect run_command(command) == CommandResult {
+        exit_code: 2,
+        stderr: "leaf: design: \"panel.ripple\": must be 0 to 30\n",
+      }
+    }
+
+    expect read_file_bytes("o/panel.ppm") is none and read_file_bytes("o/10-05.ppm") is none
   })
 }
 

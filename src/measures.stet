@@ -4,6 +4,9 @@ import json { Json }
 pub type Millimeters = Int where 1 <= it <= 5000
 pub type Dpi = Int where 25 <= it <= 600
 
+// How many days later each pair of a row's leaves is than the leaves just inside it.
+pub type Ripple = Int where 0 <= it <= 30
+
 pub data Measures {
   length: Millimeters,
   neck: Millimeters,
@@ -12,6 +15,7 @@ pub data Measures {
   seam: Millimeters = 15,
   gap: Millimeters = 5,
   dpi: Dpi = 150,
+  ripple: Ripple = 0,
 } where neck <= hem, "neck must be at most hem"
 
 pub Measures is Json

@@ -2,7 +2,8 @@
 import time
 
 // A count of days since March 1. The last is February 29.
-pub type Day = Int where 0 <= it <= 365
+pub type Day = Int where 0 <= it <= last_day
+pub const last_day = 365
 
 // A date as the designer writes it, such as 10-15 for October 15.
 pub data Date { day: Day }

@@ -286,6 +286,25 @@ pub fn Leaf.count(self, stage: Stage) -> Int {
   @pixels.count(pixel => pixel.tissue.stage() == stage)
 }
 
+// Returns those of these days on which any tissue dies, falls or is eaten. They must be in order,
+// and after today.
+pub fn Leaf.losses_among(self, days: [Day]) -> List<Day> {
+  if days.is_empty() { return [] }  // A large leaf is costly to copy.
+
+  var later = copy self, losses = List<Day>()
+  for day in days {
+    later.advance_to(day - 1)
+    before = later.toll()
+    later.advance_to(day)
+    if later.toll() != before { losses.push(day) }
+  }
+
+  losses
+}
+
+// No pixel goes back a stage, so any loss changes one of these counts.
+fn Leaf.toll(self) -> (Int, Int) { (@count(:brown), @count(:gone)) }
+
 pub fn Leaf.summary(self) -> Text {
   stages = Stage.all.map(stage => "{@count(stage)} {stage.name}").join(", ")
   "the stalk feeds {@loads()[stalk]} of {@pixels.size} pixels ({stages})"

@@ -66,7 +66,9 @@ fn draw_panel(chosen: Design, stops: [Day], folder: Path) {
   cloth = drawn.cloth
   Console.print("panel.ppm: {cloth.width()} x {cloth.height()} pixels at {measures.dpi} dpi")
   for index, row in drawn.rows {
-    Console.print("row {index + 1}, {Date { day: row.day }}, {row.leaves} across: {row.summary}")
+    var dates = "{Date { day: row.day }}"
+    if row.outermost > row.day { dates.add(" to {Date { day: row.outermost }}") }
+    Console.print("row {index + 1}, {dates}, {row.leaves} across: {row.summary}")
   }
 }
 

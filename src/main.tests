@@ -218,6 +218,76 @@ fn flared_with_ripple(days: Int) -> Text {
   panel_of(`"length": 600, "neck": 120, "hem": 400, "leaf": 100, "dpi": 50, "ripple": ` + "{days}")
 }
 
+test "a rippled row's line gives both dates, and the middle leaf's counts" with scenarios {
+  with_design(oval + `, "fineness": 30` + flared_with_ripple(3), () => {
+    expect run_command("design --panel --out o") == CommandResult {
+      stdout: """
+        panel.ppm: 847 x 1241 pixels at 50 dpi
+        row 1, 03-20, 1 across: the stalk feeds 11370 of 11370 pixels (11370 green, 0 turning, 0 brown, 0 gone)
+        row 2, 07-15, 2 across: the stalk feeds 11370 of 11370 pixels (11370 green, 0 turning, 0 brown, 0 gone)
+        row 3, 10-05 to 10-08, 3 across: the stalk feeds 11370 of 11370 pixels (2766 green, 8604 turning, 0 brown, 0 gone)
+        row 4, 10-13, 2 across: the stalk feeds 11370 of 11370 pixels (0 green, 11370 turning, 0 brown, 0 gone)
+        row 5, 10-22 to 10-25, 3 across: the stalk feeds 11308 of 11370 pixels (0 green, 11308 turning, 62 brown, 0 gone)
+        row 6, 11-05 to 11-08, 4 across: the stalk feeds 4534 of 11370 pixels (0 green, 4534 turning, 6836 brown, 0 gone)
+        row 7, 11-25 to 12-01, 5 across: the stalk feeds 0 of 11370 pixels (0 green, 0 turning, 6950 brown, 4420 gone)
+        row 8, 12-21 to 12-24, 4 across: the stalk feeds 0 of 11370 pixels (0 green, 0 turning, 0 brown, 11370 gone)
+
+        """,
+    }
+  })
+}
+
+test "a ripple may pass a bite, and the last date that was asked for" with scenarios {
+  fields = `"outline": "M50 80 C10 120 -20 50 50 0 C120 50 90 120 50 80 Z", "fineness": 30, `
+    + `"bites": [{"date": "06-10", "x": 50, "y": 30, "radius": 4}]`
+  measures = `"length": 130, "neck": 260, "hem": 260, "leaf": 40, "seam": 10, "gap": 3, `
+    + `"dpi": 100, "ripple": 6`
+  with_design(fields + panel_of(measures), () => {
+    expect run_command("design 06-01 10-01 --panel --out o") == CommandResult {
+      stdout: """
+        panel.ppm: 1102 x 590 pixels at 100 dpi
+        row 1, 06-01 to 06-19, 7 across: the stalk feeds 12277 of 12277 pixels (12277 green, 0 turning, 0 brown, 0 gone)
+        row 2, 08-01 to 08-13, 6 across: the stalk feeds 10637 of 12277 pixels (10637 green, 0 turning, 1560 brown, 80 gone)
+        row 3, 10-01 to 10-19, 7 across: the stalk feeds 10637 of 12277 pixels (8299 green, 2338 turning, 1560 brown, 80 gone)
+
+        """,
+    }
+  })
+}
+
+test "a ripple stops at 02-29" with scenarios {
+  measures = `"length": 200, "neck": 420, "hem": 420, "leaf": 100, "dpi": 50, "ripple": 30`
+  with_design(oval + `, "fineness": 20` + panel_of(measures), () => {
+    expect run_command("design 06-01 01-15 --panel --out o") == CommandResult {
+      stdout: """
+        panel.ppm: 887 x 454 pixels at 50 dpi
+        row 1, 06-01 to 07-31, 5 across: the stalk feeds 11370 of 11370 pixels (11370 green, 0 turning, 0 brown, 0 gone)
+        row 2, 01-15 to 02-29, 6 across: the stalk feeds 0 of 11370 pixels (0 green, 0 turning, 0 brown, 11370 gone)
+
+        """,
+    }
+  })
+}
+
+test "with a ripple of 0, each row has one date" with scenarios {
+  with_design(oval + `, "fineness": 30` + flared_with_ripple(0), () => {
+    expect run_command("design 10-05 11-25 --panel --out o") == CommandResult {
+      stdout: """
+        panel.ppm: 847 x 1241 pixels at 50 dpi
+        row 1, 10-05, 1 across: the stalk feeds 11370 of 11370 pixels (2766 green, 8604 turning, 0 brown, 0 gone)
+        row 2, 10-12, 2 across: the stalk feeds 11370 of 11370 pixels (0 green, 11370 turning, 0 brown, 0 gone)
+        row 3, 10-19, 3 across: the stalk feeds 11369 of 11370 pixels (0 green, 11369 turning, 1 brown, 0 gone)
+        row 4, 10-26, 2 across: the stalk feeds 10548 of 11370 pixels (0 green, 10548 turning, 822 brown, 0 gone)
+        row 5, 11-03, 3 across: the stalk feeds 5780 of 11370 pixels (0 green, 5780 turning, 5590 brown, 0 gone)
+        row 6, 11-10, 4 across: the stalk feeds 1833 of 11370 pixels (0 green, 1833 turning, 9507 brown, 30 gone)
+        row 7, 11-17, 5 across: the stalk feeds 342 of 11370 pixels (0 green, 342 turning, 10009 brown, 1019 gone)
+        row 8, 11-25, 4 across: the stalk feeds 0 of 11370 pixels (0 green, 0 turning, 6950 brown, 4420 gone)
+
+        """,
+    }
+  })
+}
+
 test "a bad ripple is refused, with or without --panel" with scenarios {
   with_design(oval + flared_with_ripple(each(31, -1)), () => {
     for command in ["design --panel --out o", "design 10-05 --out o"] {

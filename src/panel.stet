@@ -1,17 +1,19 @@
 // Draws a cloak panel: rows of one leaf, which passes through the year from the neck to the hem.
 import colors
-import ./calendar { Day, days_along }
+import ./calendar { Day, days_along, last_day }
 import ./cloth { Cloth, Zone, max_side }
 import ./design { BadDesign, Design }
 import ./grid { Grid, Resolution }
 import ./growth
-import ./layout { Layout, Row, nest }
+import ./layout { Layout, nest }
 import ./leaf { Leaf }
-import ./measures { Measures }
+import ./measures { Measures, Ripple }
 import ./picture { Linework }
 import ./pigments { Palette }
+import ./ripple { DatedRow, leaf_days, overrun_days }
 
-pub data DrawnRow { day: Day, leaves: Int, summary: Text }
+// `day` and `summary` are the middle leaf's.
+pub data DrawnRow { day: Day, outermost: Day, leaves: Int, summary: Text }
 
 pub data Panel { cloth: Cloth, rows: List<DrawnRow>, ppm: List<u8> }
 
@@ -26,19 +28,43 @@ pub fn draw(chosen: Design, measures: Measures, stops: [Day]) -> Panel {
   var leaf = Leaf(chosen.outline, grown, chosen.bites, size)
   lines = Linework(leaf)
   layout = nest(cloth, lines.silhouette(leaf), measures.pixels(measures.gap)) else fail too_few_rows
+  days = date_leaves(leaf, layout, stops, measures.ripple)
 
-  var ppm = bare_cloth(cloth, chosen.palette), single = List<u8>(), rows = List<DrawnRow>()
-  for number, day in days_along(stops, layout.rows.size) {
-    if number == 0 or day != leaf.day {
-      leaf.advance_to(day)
-      single = picture.ppm(leaf, lines, chosen.palette)
+  // The leaf can't go back in time, so each day is painted once, for all of its places.
+  var ppm = bare_cloth(cloth, chosen.palette), rows = List<DrawnRow>()
+  for day, corners in corners_by_day(layout, days) {
+    if corners.is_empty() { continue }
+    leaf.advance_to(day)
+    single = picture.ppm(leaf, lines, chosen.palette)
+    for corner in corners { lay_leaf(edit ppm, single, layout, corner) }
+    while days.get(rows.size) is some(row) and row[row.size / 2] == day {
+      rows.push(DrawnRow { day, outermost: row[0], leaves: row.size, summary: leaf.summary() })
     }
-
-    lay_row(edit ppm, single, layout, layout.rows[number])
-    rows.push(DrawnRow { day, leaves: layout.rows[number].count, summary: leaf.summary() })
   }
 
   Panel { cloth, rows, ppm }
+}
+
+// Returns the day of each row's leaves, from left to right.
+fn date_leaves(spring: Leaf, layout: Layout, stops: [Day], step: Ripple) -> List<List<Day>> {
+  middles = days_along(stops, layout.rows.size)
+  rows =
+    List.filled_by(middles.size, i => DatedRow { day: middles[i], count: layout.rows[i].count })
+  leaf_days(rows, step, spring.losses_among(overrun_days(rows, step)))
+}
+
+// The top left corner of a leaf's picture.
+data Corner { left: Int, top: Int }
+
+fn corners_by_day(layout: Layout, days: [List<Day>]) -> List<List<Corner>> {
+  var corners = List.filled(last_day + 1, List<Corner>())
+  for number, row in layout.rows {
+    for place, day in days[number] {
+      corners[day].push(Corner { left: layout.left(row, place), top: row.top })
+    }
+  }
+
+  corners
 }
 
 const too_few_rows = BadDesign { message: "panel: there's room for fewer than two rows" }
@@ -87,19 +113,16 @@ fn zone_color(zone: Zone, palette: Palette) -> colors.Color {
   }
 }
 
-// Copies the leaf's own pixels from the PPM `single` to each of the row's places in the PPM
-// `panel`.
-fn lay_row(edit panel: [u8], single: [u8], layout: Layout, row: Row) {
+// Copies the leaf's own pixels from the PPM `single` to a place in the PPM `panel`.
+fn lay_leaf(edit panel: [u8], single: [u8], layout: Layout, corner: Corner) {
   (cloth, shape) = (layout.cloth, layout.shape)
   source = single.last_items(3 * shape.width * shape.height())
   edit target = panel[panel.size - 3 * cloth.width() * cloth.height()..]
   for y, line in shape.lines {
     for run in line {
       pixels = source[3 * (y * shape.width + run.from)..3 * (y * shape.width + run.to)]
-      for place in 0..row.count {
-        start = 3 * ((row.top + y) * cloth.width() + layout.left(row, place) + run.from)
-        target[start..start + pixels.size].copy_from(pixels)
-      }
+      start = 3 * ((corner.top + y) * cloth.width() + corner.left + run.from)
+      target[start..start + pixels.size].copy_from(pixels)
     }
   }
 }

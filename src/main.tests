@@ -288,6 +288,27 @@ test "with a ripple of 0, each row has one date" with scenarios {
   })
 }
 
+test "a line gives the date that a leaf was held back to, so that nothing revives" with scenarios {
+  with_design(oval + `, "fineness": 30` + flared_with_ripple(20), () => {
+    dates = each(
+      // Row 3 passes row 4, since nothing dies until 10-19, and row 7 passes a row that's all gone.
+      (
+        "",
+        "03-20, 07-15, 10-05 to 10-18, 10-13, 10-22 to 11-05, 11-05 to 11-25, 11-25 to 01-04, 12-21 to 01-10",
+      ),
+      (
+        "06-01 ",
+        "06-01, 06-01, 06-01 to 06-21, 06-01, 06-01 to 06-21, 06-01 to 06-21, 06-01 to 07-11, 06-01 to 06-21",
+      ),
+      ("11-01 ", "11-01, 11-01, 11-01, 11-01, 11-01, 11-01, 11-01, 11-01 to 11-21"),
+      ("02-29 ", "02-29, 02-29, 02-29, 02-29, 02-29, 02-29, 02-29, 02-29"),
+    )
+
+    report = run_command("design {dates.0}--panel --out o").stdout
+    expect report.lines()[1..].filter_map(line => line.split(',').get(1)).join(",") == " {dates.1}"
+  })
+}
+
 test "a bad ripple is refused, with or without --panel" with scenarios {
   with_design(oval + flared_with_ripple(each(31, -1)), () => {
     for command in ["design --panel --out o", "design 10-05 --out o"] {

@@ -1,5 +1,6 @@
 import ./calendar { day_of }
 import ./shapes { Nibble, Shape }
+import ./tissue { Stage }
 
 // At 2 pixels to the millimeter, but for rounding.
 const small = Measures { length: 120, neck: 40, hem: 110, leaf: 33, seam: 4, gap: 2, dpi: 51 }
@@ -19,32 +20,123 @@ fn colors_of(file: [u8], width: Int, height: Int) -> List<colors.Color> {
   file[header.size..].chunks(3).map(bytes => colors.rgb(bytes[0], bytes[1], bytes[2]))
 }
 
+// Paints the night's bare cloth, and then each leaf from the single picture of its day.
+fn painted(spring: Leaf, layout: Layout, days: [List<Day>]) -> List<colors.Color> {
+  (cloth, grid, lines) = (layout.cloth, spring.grid, Linework(spring))
+  inks = [night.background, night.lace, colors.rgb(255, 255, 255)]
+  var wanted = List.filled_by(cloth.width() * cloth.height(), cell => {
+    inks[Int(cloth.zone(cell % cloth.width(), cell / cloth.width()))]
+  })
+
+  for number, row in layout.rows {
+    for place in 0..row.count {
+      single = picture.ppm(on_day(spring, days[number][place]), lines, night)
+      for cell, color in colors_of(single, grid.width, grid.height) {
+        (x, y) = (cell % grid.width, cell / grid.width)
+        if not layout.shape.lines[y].any(run => run.from <= x < run.to) { continue }
+        wanted[(row.top + y) * cloth.width() + row.left + place * (grid.width + 4) + x] = color
+      }
+    }
+  }
+
+  wanted
+}
+
+fn on_day(spring: Leaf, day: Day) -> Leaf {
+  var dated = copy spring
+  dated.advance_to(day)
+  dated
+}
+
+// The leaf and the layout that go with `small`'s leaf and gap.
+fn laid_out(chosen: Design, cloth: Cloth) -> (Leaf, Layout) {
+  spring = Leaf(chosen.outline, growth.grow(chosen.outline, 10), chosen.bites, 66)
+  layout = nest(cloth, Linework(spring).silhouette(spring), 4) else panic("there's room for rows")
+  (spring, layout)
+}
+
 test "each leaf is its date's single picture, and every other pixel is bare cloth" {
   chosen = design_of(each(Shape.star, :spiral), bitten, night)
   drawn = draw(chosen, small, each([0, 220, 300], [0, 0, 1]))
   cloth = Cloth { length: 241, neck: 80, hem: 221, seam: 8, cutting_line: 2 }
   expect drawn.cloth == cloth and drawn.rows.size >= 3
 
-  inks = [night.background, night.lace, colors.rgb(255, 255, 255)]
-  var wanted = List.filled_by(237 * 257, cell => inks[Int(cloth.zone(cell % 237, cell / 237))])
-  spring = Leaf(chosen.outline, growth.grow(chosen.outline, 10), chosen.bites, 66)
-  (lines, grid) = (Linework(spring), spring.grid)
-  layout = nest(cloth, lines.silhouette(spring), 4) else panic("there's room for rows")
+  (spring, layout) = laid_out(chosen, cloth)
   expect drawn.rows.map(row => row.leaves) == layout.rows.map(row => row.count)
-  for number, row in layout.rows {
-    var dated = copy spring
-    dated.advance_to(drawn.rows[number].day)
-    expect drawn.rows[number].summary == dated.summary()
-    for cell, color in colors_of(picture.ppm(dated, lines, night), grid.width, grid.height) {
-      (x, y) = (cell % grid.width, cell / grid.width)
-      if not layout.shape.lines[y].any(run => run.from <= x < run.to) { continue }
-      for place in 0..row.count {
-        wanted[(row.top + y) * 237 + row.left + place * (grid.width + 4) + x] = color
-      }
-    }
+  for row in drawn.rows {
+    expect row.summary == on_day(spring, row.day).summary() and row.outermost == row.day
   }
 
-  expect colors_of(drawn.ppm, 237, 257) == wanted
+  days = drawn.rows.map(row => List.filled(row.leaves, row.day))
+  expect colors_of(drawn.ppm, 237, 257) == painted(spring, layout, days)
+}
+
+// Whether any pixel that's dead in the upper leaf is at an earlier stage in the lower.
+fn revives(upper: [Stage], lower: [Stage]) -> Bool {
+  for i, stage in upper {
+    if not stage.is_alive and Int(lower[i]) < Int(stage) { return true }
+  }
+
+  false
+}
+
+// A slow model of the leaves' days. It builds each row outward from its middle, by the ticket's
+// words, and takes a day off a leaf for as long as it would revive in any leaf of a lower row.
+fn model_days(spring: Leaf, layout: Layout, middles: [Day], step: Ripple) -> List<List<Day>> {
+  var leaf = copy spring, stages = List<List<Stage>>()
+  for day in 0..=365 {
+    leaf.advance_to(day)
+    stages.push(leaf.pixels.map(pixel => pixel.tissue.stage()))
+  }
+
+  var rows = List<List<Day>>()
+  for number, row in reverse layout.rows {
+    below = rows.flat_map(lower => lower)
+    var days = List.filled(2 - row.count % 2, middles[number]), asked: Int = middles[number]
+    while days.size < row.count {
+      asked += step
+      var day: Day = min(asked, 365)
+      while below.any(lower => revives(stages[day], stages[lower])) { day -= 1 }
+      days.insert(0, day)
+      days.push(day)
+    }
+
+    rows.insert(0, days)
+  }
+
+  rows
+}
+
+// Checks every pixel and line of a panel that's up to seven leaves wide.
+fn check_ripple(nibbles: [Nibble], stops: [Day], step: Ripple) {
+  chosen = design_of(:star, nibbles, night)
+  drawn = draw(chosen, Measures { ..small, neck: 130, hem: 270, ripple: step }, stops)
+  (spring, layout) = laid_out(chosen, drawn.cloth)
+  middles = days_along(stops, layout.rows.size)
+  days = model_days(spring, layout, middles, step)
+  expect drawn.rows == List.filled_by(days.size, number => DrawnRow {
+    day: middles[number],
+    outermost: days[number].max() else panic("no row is empty"),
+    leaves: layout.rows[number].count,
+    summary: on_day(spring, middles[number]).summary(),
+  })
+
+  expect colors_of(drawn.ppm, drawn.cloth.width(), drawn.cloth.height())
+    == painted(spring, layout, days)
+}
+
+test "a ripple is held back by a summer bite, by autumn and by the year's end, and no further" {
+  stops: List<Day> = each([149], [130, 170], [210, 250], [260, 300], [0, 365], [340, 365])
+  check_ripple(bitten, stops, each(1, 7, 30))
+}
+
+test "a rippled panel matches the model" (
+  nibbles: [Nibble; 2],
+  first: Day,
+  span: u8,
+  step: Ripple,
+) {
+  check_ripple(nibbles, [first, min(first + Int(span), 365)], step)
 }
 
 test "colors, bites and dates never change the rows, and a single date serves them all" {

@@ -9,10 +9,64 @@ pub data DatedRow { day: Day, count: Int } where count > 0
 // `losses` are the days on which tissue dies or falls, in order. No leaf reaches one before the row
 // below it does, or that tissue would revive there.
 pub fn leaf_days(rows: [DatedRow], ripple: Ripple, losses: [Day]) -> List<List<Day>> {
+  proved require never_go_back(rows)
+  require losses.is_sorted()
+
+  // Every leaf gets one day.
+  claim result.size == rows.size and every r, row in rows { result[r].size == row.count }
+
+  // It's the day that was asked for, or else the eve of a loss that the row below hasn't had.
+  claim every r, row in rows {
+    every place, day in result[r] {
+      day == row.asked(place, ripple)
+        or (day < row.asked(place, ripple)
+          and r + 1 < rows.size
+          and any loss in losses { loss == day + 1 and loss > rows[r + 1].day })
+    }
+  }
+
+  // The middle has the row's day, and both ends have its latest, as the row's line says.
+  claim every r, row in rows {
+    result[r][row.count / 2] == row.day
+      and result[r][0] == result[r][row.count - 1]
+      and every day in result[r] { row.day <= day <= result[r][0] }
+  }
+
+  claim if ripple == 0 {
+    every r, row in rows {
+      every day in result[r] { day == row.day }
+    }
+  }
+
+  // Nothing dead revives from neck to hem.
+  claim every lower in 0..rows.size {
+    every upper in 0..lower { has_every_loss(result[lower], result[upper], losses) }
+  }
+
   List.filled_by(rows.size, number => {
     latest = rows.get(number + 1).map(below => eve_of_loss(losses, below.day)) else last_day
     List.filled_by(rows[number].count, place => min(rows[number].rippled(place, ripple), latest))
   })
+}
+
+spec fn never_go_back(rows: [DatedRow]) -> Bool {
+  every lower in 0..rows.size {
+    every upper in 0..lower { rows[upper].day <= rows[lower].day }
+  }
+}
+
+// Counts the pairs inward from the row's nearer end.
+spec fn DatedRow.asked(self, place: Int, ripple: Int) -> Int {
+  min(@day + ((@count - 1) / 2 - min(place, @count - 1 - place)) * ripple, 365)
+}
+
+// Whether every leaf of the lower row has had each loss that any leaf of the upper row has.
+spec fn has_every_loss(lower: [Day], upper: [Day], losses: [Day]) -> Bool {
+  every loss in losses {
+    every above in upper {
+      every below in lower { above < loss or below >= loss }
+    }
+  }
 }
 
 // The day that the ripple calls for, which may be past the year's end.
@@ -29,8 +83,16 @@ fn eve_of_loss(losses: [Day], day: Day) -> Day {
 
 // The days that the ripple would take a row to before the row below it. No other loss matters.
 pub fn overrun_days(rows: [DatedRow], ripple: Ripple) -> List<Day> {
+  claim every day in 1..=last_day {
+    if is_overrun(rows, ripple, day) { result.has(day) }
+  }
+
   var days = List<Day>()
   for day in 1..=last_day {
+    invariant every done in 1..day {
+      if is_overrun(rows, ripple, done) { days.has(done) }
+    }
+
     for below in 1..rows.size {
       if rows[below].day < day <= rows[below - 1].rippled(0, ripple) {
         days.push(day)
@@ -40,4 +102,8 @@ pub fn overrun_days(rows: [DatedRow], ripple: Ripple) -> List<Day> {
   }
 
   days
+}
+
+spec fn is_overrun(rows: [DatedRow], ripple: Int, day: Int) -> Bool {
+  any below in 1..rows.size { rows[below].day < day <= rows[below - 1].asked(0, ripple) }
 }

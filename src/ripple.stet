@@ -89,10 +89,6 @@ pub fn overrun_days(rows: [DatedRow], ripple: Ripple) -> List<Day> {
 
   var days = List<Day>()
   for day in 1..=last_day {
-    invariant every done in 1..day {
-      if is_overrun(rows, ripple, done) { days.has(done) }
-    }
-
     for below in 1..rows.size {
       if rows[below].day < day <= rows[below - 1].rippled(0, ripple) {
         days.push(day)

@@ -47,17 +47,22 @@ Dates are `MM-DD`, in a year that starts on March 1. With none, you get eight th
 | `seam` | How far the cloth goes beyond the stitching line, 15 by default. Its outermost millimeter is a cutting line in the lace color, and beyond that the picture is white. |
 | `gap` | The least distance between two leaves, 5 by default. |
 | `dpi` | Pixels to the inch, from 25 to 600, and 150 by default. A PPM doesn't record it, so print at this setting to get the true size. |
+| `ripple` | How many days later each pair of a row's leaves is than the leaves just inside it, from 0 to 30, and 0 by default. |
 
-All but `dpi` are whole millimeters from 1 to 5000.
+All but `dpi` and `ripple` are whole millimeters from 1 to 5000.
 
-With `--panel`, only `panel.ppm` is saved. Staggered rows of leaves are added until one more would bring two leaves nearer than `gap`. The dates you ask for, or the usual eight, are evenly spaced stops from the first row to the last, and rows between them get the days between. Each row gets a line, with the counts for one leaf:
+With `--panel`, only `panel.ppm` is saved. Staggered rows of leaves are added until one more would bring two leaves nearer than `gap`. The dates you ask for, or the usual eight, are evenly spaced stops from the first row to the last, and rows between them get the days between. Each row gets a line, with the counts for its middle leaf:
 
     panel.ppm: 4607 x 7855 pixels at 150 dpi
     row 1, 03-20, 1 across: the stalk feeds 133585 of 133585 pixels (133585 green, 0 turning, 0 brown, 0 gone)
 
+With a `ripple`, a row's middle leaf or pair keeps the row's date, and the others are later toward the seams, up to 02-29. Nothing dead may revive from neck to hem, so a leaf only passes the date of the row below for as long as no more of it dies, falls or is eaten. From mid-October to midwinter, that usually stops it at the next row's date. A row whose outermost leaves are later than its middle gives both dates, as they're drawn:
+
+    row 3, 10-05 to 10-08, 3 across: the stalk feeds 11370 of 11370 pixels (2766 green, 8604 turning, 0 brown, 0 gone)
+
 It exits with 2 and saves nothing if there's no `panel`, any `--size`, a `leaf` outside 64 to 16384 pixels, a picture over 20000 pixels either way, or room for fewer than two rows.
 
-The maple's panel takes under a second. The largest is a file of 1.2 GB, which takes a few seconds and that much memory, or about 25 seconds and 5 GB with leaves half its length.
+The maple's panel takes under a second. The largest is a file of 1.2 GB, which takes a few seconds and that much memory, or about 25 seconds and 5 GB with leaves half its length. A ripple has more dates to paint, which can double the time, or take it to about a minute with leaves a third of that length.
 
 ## What's proved
 
@@ -79,6 +84,12 @@ These hold of any panel's layout. They take as given the measures in pixels and 
 - There are at least two rows, none is empty, and none is above the one before it.
 - The rows' dates run from the first stop to the last, and never go back.
 
+These hold of the dates that a panel's leaves are given. They take as given the rows' dates and the days on which tissue dies, falls or is eaten, and they stop before the painting and the printing.
+
+- Each leaf has the date that the ripple calls for, up to 02-29, unless it's held at the eve of such a day that the row below hasn't reached. With a ripple of 0, it has its row's date.
+- No leaf has reached such a day unless every leaf of every lower row has too.
+- A row's middle leaf has the row's date, and its two outermost leaves share its latest.
+
 ## What's only tested
 
 - Growing the veins: that they stay in the blade, go around its slits, serve all of it and close into a lace.
@@ -88,6 +99,7 @@ These hold of any panel's layout. They take as given the measures in pixels and 
 - The painting: that each vein is as thick as its load calls for, that each pixel shows its own tissue in the right pigments, that veins and the stalk brown when they should, the holes and the rim, that a bite which misses leaves no mark, and that only the lace is left in winter.
 - Reading designs and dates, that each file shows its own date, and the printed counts.
 - That a panel has just the rows and the leaves that NOTES.md calls for, and is only refused when it should be. Layouts are compared with a slow model, in src/layout.tests.
-- A panel's size, seam and cutting line, which pixels are a leaf's own, and each row's exact date. That every leaf is painted in its place and matches its date's single picture, which is what keeps dead tissue from reviving down the panel.
+- A panel's size, seam and cutting line, which pixels are a leaf's own, and each row's exact date. That every leaf is painted in its place and matches its date's single picture.
+- Finding the days on which tissue dies, falls or is eaten, which the proof above needs to keep dead tissue from reviving down the panel. That a ripple moves no leaf, and that a row's line gives the dates that were painted. Rippled panels are compared with a slow model, pixel for pixel, in src/panel.tests.
 
 Indexes and arithmetic that the compiler couldn't prove safe are checked at run time, and so is that the blade has pixels and that every one can reach a vein in spring. Nothing proves that the command ends, or that those checks never fail.

@@ -66,29 +66,31 @@ The maple's panel takes under a second. The largest is a file of 1.2 GB, which t
 
 ## What's proved
 
-These hold of any leaf, with any bites, on any date. They take as given each pixel's vein and its remoteness, whether a hole has come between it and its vein, and which pixels and pieces of vein a hole covers. Finding those is only tested, and the proofs stop before the painting and the printing.
+The proofs are about what the program works out. Painting the pictures and printing the lines are only tested.
+
+**Any leaf, with any bites, on any date.** Tissue is *cut off* when a bite severs its vein or comes between the two, and it's more *remote* the farther it is from working veins. The geometry is only tested: where the veins run and where they leave the stalk, each pixel's vein and its remoteness, and what a hole covers or comes between.
 
 - Every vein leads back to the stalk, and a vein works exactly when nothing on that way is severed.
 - Every pixel of a new leaf is fed. The load of the stalk, and of every other vein, is the exact count of the pixels that draw through it and are alive and not cut off. No pixel is counted twice.
-- A date's leaf has taken every bite up to that date, and no later one. A pixel is eaten exactly when it's in one of their holes. A pixel that's fed is in none of them, and none has severed its vein anywhere on the way to the stalk.
+- A date's leaf has taken every bite up to that date, and no later one. A pixel is eaten exactly when it's in one of their holes. No pixel that's eaten, or beyond a severed vein, is fed.
 - No pixel ever goes back a stage (green, turning, brown, gone), so dead tissue never revives. The veins never move, and no pixel changes its vein.
-- From the day after a vein is severed, the tissue beyond it is further gone than in an unbitten leaf. It's dead within 30 days, and at least a day sooner than it would have been, unless it was due to die the next day.
-- Tissue that's cut off in any other way is dead 30 days after any date that shows it cut off. It's ahead of schedule in the same way, from the day after the latest bite.
-- No pixel is still green, or still alive, once a less remote one that isn't cut off has turned, or died. Of two that aren't cut off, the more remote also falls no later, unless the leaf has taken a bite after September 1.
-- Tissue that isn't cut off is green until September, and all tissue is gone by December 21. No bite makes any of it last longer.
+- Living tissue beyond a severed vein is dead within 30 days of the bite. It dies at least a day sooner than in an unbitten leaf, unless it was due to die the next day.
+- The same goes for tissue that a hole parts from its vein, counting from the latest bite. If it's cut off on a date that you ask for, it's dead 30 days later, whatever bites follow.
+- When a pixel that isn't cut off has turned, so has every more remote one, and the same goes for dying. Of two that aren't cut off, the more remote also falls no later, unless the leaf has taken a bite after September 1.
+- Tissue that isn't cut off or eaten is green until September, and all tissue is gone by December 21. No bite makes any of it last longer.
 - The tissue that the stalk takes its color from is alive whenever any is.
 
-These hold of any panel's layout. They take as given the measures in pixels and which pixels are the leaf's own, and they too stop before the painting.
+**A panel's layout.** Working out the cloth's size in pixels, and which pixels are the leaf's own, is only tested.
 
 - No pixel of a leaf is placed outside the stitching line, or nearer than `gap` to a pixel of another leaf.
-- There are at least two rows, none is empty, and none is above the one before it.
+- No row is empty, or above the one before it. That there are at least two is checked on every run, and a panel with fewer is refused.
 - The rows' dates run from the first stop to the last, and never go back.
 
-These hold of the dates that a panel's leaves are given. They take as given the rows' dates and the days on which tissue dies, falls or is eaten, and they stop before the painting and the printing.
+**A ripple's dates.** Nothing dead may revive from neck to hem, so the program looks for *days of loss*, on which more of the leaf dies, falls or is eaten. The proofs cover the days that it finds. Finding them is only tested, and it misses a bite that takes only bare lace or stalk, so such a hole can be whole again in the row below (see REVIEWS.md).
 
-- Each leaf has the date that the ripple calls for, up to 02-29, unless it's held at the eve of such a day that the row below hasn't reached. With a ripple of 0, it has its row's date.
-- No leaf has reached such a day unless every leaf of every lower row has too.
-- A row's middle leaf has the row's date, and its two outermost leaves share its latest.
+- No leaf has reached a day of loss that was found, unless every leaf of every lower row has too.
+- Each leaf has the date that the ripple calls for, up to 02-29, unless it's held at the day before a loss that the row below hasn't reached. With a ripple of 0, it has its row's date.
+- A row's middle leaf has the row's date. Its two outermost leaves have the same date as each other, and no leaf of the row is later.
 
 ## What's only tested
 
@@ -100,6 +102,6 @@ These hold of the dates that a panel's leaves are given. They take as given the 
 - Reading designs and dates, that each file shows its own date, and the printed counts.
 - That a panel has just the rows and the leaves that NOTES.md calls for, and is only refused when it should be. Layouts are compared with a slow model, in src/layout.tests.
 - A panel's size, seam and cutting line, which pixels are a leaf's own, and each row's exact date. That every leaf is painted in its place and matches its date's single picture.
-- Finding the days on which tissue dies, falls or is eaten, which the proof above needs to keep dead tissue from reviving down the panel. That a ripple moves no leaf, and that a row's line gives the dates that were painted. Rippled panels are compared with a slow model, pixel for pixel, in src/panel.tests.
+- Finding the days of loss. That a ripple moves no leaf, and that a row's line gives the dates that were painted. Rippled panels are compared with a slow model, pixel for pixel, in src/panel.tests.
 
 Indexes and arithmetic that the compiler couldn't prove safe are checked at run time, and so is that the blade has pixels and that every one can reach a vein in spring. Nothing proves that the command ends, or that those checks never fail.

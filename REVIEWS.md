@@ -57,3 +57,70 @@ These may be what you want, but each could spoil a print, and none gives a warni
 - Ripples at and past the limit, and fractional, quoted, null and repeated ones. Repeated, unsorted and impossible dates.
 - A design that's cut short, linked, piped, a picture, or has a byte order mark and CRLF. An output folder that's a link or a file, and two runs into one folder at once.
 - The largest inputs: a rippled panel of 20000 x 20000 (13 s), one of 389 rows (3 s), a fineness of 400 (4 s) and an outline of 20000 points (under 1 s). One maple at `--size 16384` took 117 s and 11 GB, where README.md says about a minute.
+
+## 2027-01-08, a second review, at dd4ed43
+
+This one looked mostly at single pictures, outlines and bites. It found three more bugs, all seen in the built program, and none mended yet. Bugs 1 and 2 are still open.
+
+### Bug 3: a leaf that tapers to its stalk loses its rim there
+
+```json
+{"outline": "M50 100 Q48 60 0 40 Q50 -20 100 40 Q52 60 50 100Z"}
+```
+
+    tmp/main d.json 07-15 --out o
+
+This is a plain ginkgo.
+
+- **Right:** an unbroken dark line around the leaf. NOTES.md says that "a thin rim in the lace's color runs around the blade and the stalk all year".
+- **Seen:** from about y = 905 to 1263 of the 1600, the rim is missing on both sides, but for a stray sliver. The ribs bulge past the outline, pale green straight onto the cream ground, and the stalk's rim stops in two loose ends. With `"colors": {"vein": "white", "background": "white"}`, the stalk looks broken off from the blade.
+
+A leaf with a single rib does it too: `M50 100 C50 60 0 20 50 0 C100 20 50 60 50 100Z` has no rim for 70 lines above its stalk. So does a fern, and an outline that includes a stalk of its own. The three sample designs are fine.
+
+### Bug 4: many bites on many days take minutes in a fine lace, even for a thumbnail
+
+This gives the maple a fineness of 400, and 300 small holes over 120 days of summer:
+
+```python
+import json
+design = json.load(open("designs/maple.json"))
+design["fineness"] = 400
+design["bites"] = [
+    {"date": f"{5 + i // 30 % 4:02}-{1 + i % 30:02}", "x": 300 + 20 * (i % 20), "y": 500 + 20 * (i // 20), "radius": 3}
+    for i in range(300)
+]
+json.dump(design, open("d.json", "w"))
+```
+
+    tmp/main d.json 10-01 --size 200 --out o
+
+- **Right:** seconds. The picture is 200 pixels high, and the same 300 bites all dated 06-01 print the same line in 7 s. README.md says that a hundred days of bites add about 8 seconds to the maple, and doesn't say that fineness or the count of bites matters.
+- **Seen:** 268 s, with nothing printed until the end. At a fineness of 200 it's 66 s, against 1.5 s. With just one bite on each of 100 days, at the default size, a fineness of 400 takes 83 s. README.md's 8 s is right for the default fineness.
+
+### Bug 5: a winter bite that touches nothing draws a ring in the air
+
+```json
+{"outline": "M50 100 C0 90 10 30 50 0 C90 30 100 90 50 100Z", "fineness": 8,
+ "bites": [{"date": "01-10", "x": 30, "y": 60, "radius": 2}]}
+```
+
+    tmp/main d.json 01-09 01-10 --out o
+
+All the tissue fell by 12-21, and the bite is in the empty space between two branches.
+
+- **Right:** two identical pictures. NOTES.md says that a bite which "misses the leaf does nothing", and that the year ends in a lace of veins. There's nothing there to bite.
+- **Seen:** 01-10 gains a brown ring that's joined to nothing. All 518 pixels that change were bare background on 01-09. A bite of radius 0.6 at 32, 62 does the same at a fineness of 20.
+
+### For the owner to decide
+
+- **A summer bite between veins leaves the same loose ring in the winter lace.** Date bug 5's bite 06-10 to see it. Neither README.md nor NOTES.md says that a hole has a dark edge, or that the edge outlasts the tissue.
+- **A nick in the margin can brown nearly half of a ginkgo,** since its side ribs run along the edge. On bug 3's outline, a bite of radius 1 at 55.5, 78 on 06-10 eats 112 pixels, and by 07-20 has browned 289847 of 681677. The first review saw such a vein on a narrow leaflet.
+
+### What else was tried, with no bug found
+
+- About 20 kinds of leaf, by eye, among them a willow, a sickle, a clover, a fan palm, ferns and a finely toothed oval. An outline of 5000 curves took 1 s, and panels of palms and ferns at 300 dpi took under 5 s.
+- One shape written in several ways, with relative, repeated and smooth commands and run-together numbers, gave the same bytes. Broken paths, arcs, see-through colors and misspelled fields were refused, and five ways of writing a CSS color gave the right pixels.
+- 300 random bitten leaves, each at sizes 200, 591 and 1200. The counts added up, all cut-off tissue was dead 40 days after the last bite, and the share that's fed differed by under 1% between sizes.
+- 100 random sets of bites, then shuffled and repeated, with a bite that misses and other dates added. The picture stayed the same, byte for byte.
+- 60 panels that are about one leaf wide. A longer one never had fewer rows.
+- A picture's name that's taken by a folder, a link or a pipe (exit 3), a full standard output (101), and output folders with `..` or bytes that aren't UTF-8.

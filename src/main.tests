@@ -54,6 +54,24 @@ test "a bite is placed in the outline's own units" with scenarios {
   })
 }
 
+test "a bite on the first point cuts off the whole blade, even in a narrow notch" with scenarios {
+  (path, y, pixels, eaten) = each(
+    ("M50 75 C50 125 -40 85 50 0 C140 85 50 125 50 75Z", 75, 178_129, 563),
+    ("M50 50 L47 100 C-15 95 -15 0 50 0 C115 0 115 95 53 100Z", 50, 237_941, 482),
+  )
+
+  bite = `{"date": "06-10", "x": 50, "radius": 3, "y": ` + "{y}}"
+  with_design("\"outline\": \"{path}\", \"bites\": [{bite}]", () => {
+    expect run_command("design 06-01 07-20 --size 600 --out o") == CommandResult {
+      stdout: """
+        06-01.ppm: the stalk feeds {pixels} of {pixels} pixels ({pixels} green, 0 turning, 0 brown, 0 gone)
+        07-20.ppm: the stalk feeds 0 of {pixels} pixels (0 green, 0 turning, {pixels - eaten} brown, {eaten} gone)
+
+        """,
+    }
+  })
+}
+
 test "each file shows the designer's leaf on its own date, with the veins of spring"
     with scenarios {
   fields = kite

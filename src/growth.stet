@@ -5,7 +5,7 @@ import ./distances { Distances, Source, diagonal, straight }
 import ./geometry { Point, Segment, cubic, distance, encloses, heading, quadratic }
 import ./grid { Cell, Grid, Resolution, whole_part }
 import ./outline { Outline }
-import ./veins { Node, NodeId, Rank, Veins, stalk }
+import ./veins { Node, NodeId, Rank, Veins }
 
 // About how many holes of the lace fit along the page.
 pub type Fineness = Int where 8 <= it <= 400
@@ -55,18 +55,20 @@ pub fn grow(outline: Outline, fineness: Fineness, least: Resolution = least_cell
   blade = grid.blade(outline)
   edge = outline.edge.flat_map(side => grid.cells_along(side))
   tissue = List.filled_by(grid.size(), cell => cell).filter(cell => blade[cell])
+  veins = Veins(stalk_course(grid, outline.foot, outline.base))
   var grower = Grower {
     edge: outline.edge,
     grid,
     hole: grid.scale / F64(fineness),
     blade,
-    veins: Veins(outline.foot),
-    to_vein: Distances(grid, blade, []),
+    veins,
+    to_vein: Distances(grid, blade, [
+      Source { cell: grid.cell_at(outline.base), label: veins.base },
+    ]),
     to_edge: Distances(grid, blade, edge.map(cell => Source { cell, label: 0 })),
     rng: random.new(1),  // The seed is fixed, so that a design always gives the same leaf.
   }
 
-  grower.grow_stalk(outline.foot, outline.base)
   grower.serve(:ribs, edge)
   grower.serve(:branches, edge)
   grower.serve(:inner_branches, tissue)
@@ -76,14 +78,9 @@ pub fn grow(outline: Outline, fineness: Fineness, least: Resolution = least_cell
 }
 
 // The stalk has a slight bow, and straightens as it meets the blade.
-fn Grower.grow_stalk(edit self, foot: Point, base: Point) {
+fn stalk_course(grid: Grid, foot: Point, base: Point) -> List<Point> {
   bow = foot.mix(base, 0.3) + (base - foot).perpendicular() * 0.12
-  var tip = stalk
-  for at in @sample(foot, base, t => cubic(foot, bow, foot.mix(base, 0.7), base, t)) {
-    tip = @veins.sprout(Node { at, parent: tip, rank: :rib })
-  }
-
-  @to_vein.add(@blade, [Source { cell: @grid.cell_at(base), label: tip }])
+  [foot] + sample(grid, foot, base, t => cubic(foot, bow, foot.mix(base, 0.7), base, t))
 }
 
 // Grows a vein to the neediest of these cells, again and again, until they're all served.
@@ -182,7 +179,7 @@ fn Grower.clear_arc(self, from: Point, to: Point, bend: F64, edge_slope: F64) ->
 }
 
 fn Grower.arc(self, from: Point, to: Point, bend: F64) -> List<Point> {
-  @sample(from, to, t => along_arc(from, to, bend, t))
+  sample(@grid, from, to, t => along_arc(from, to, bend, t))
 }
 
 fn along_arc(from: Point, to: Point, bend: F64, t: F64) -> Point {
@@ -292,7 +289,7 @@ fn Grower.wander(edit self, start: NodeId, to: Point) -> Course {
   aside = (to - from).perpendicular() * 0.45
   first = from.mix(to, 0.33) + aside * (@rng.float() - 0.5)
   second = from.mix(to, 0.67) + aside * (@rng.float() - 0.5)
-  crooked = @sample(from, to, t => cubic(from, first, second, to, t))
+  crooked = sample(@grid, from, to, t => cubic(from, first, second, to, t))
   Course { start, points: if @stays_in_blade(from, crooked) { crooked } else { @arc(from, to, 0) } }
 }
 
@@ -303,8 +300,8 @@ fn Grower.trail_to(self, target: Cell) -> Course {
 }
 
 // Cuts a curve into short pieces, and returns their ends.
-fn Grower.sample(self, from: Point, to: Point, curve: fn(F64) -> Point) -> List<Point> {
-  joints = whole_part(distance(from, to) * @grid.scale / cells_per_piece)
+fn sample(grid: Grid, from: Point, to: Point, curve: fn(F64) -> Point) -> List<Point> {
+  joints = whole_part(distance(from, to) * grid.scale / cells_per_piece)
   List.filled_by(joints, i => curve(F64(i + 1) / F64(joints + 1))) + [to]
 }
 

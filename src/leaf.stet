@@ -30,6 +30,9 @@ pub type Leaf {
   // No pixel is counted twice.
   claim every i in 1..@pixels.size { @pixels[i - 1].cell < @pixels[i].cell }
 
+  // No pixel draws from partway down the stalk, even where that lies over the blade.
+  claim every pixel in @pixels { pixel.feeder >= @veins.base }
+
   // No bite has been taken early, and none has been passed over.
   claim -1 <= @last_bitten <= @day
   claim every bite in @bites { bite.day <= @last_bitten or bite.day >= @day }

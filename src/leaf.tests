@@ -2,7 +2,7 @@ import ./bites { Disc }
 import ./calendar { day_of }
 import ./geometry { distance, point }
 import ./growth
-import ./shapes { Nibble, Shape, one_rib_leaf, scribble }
+import ./shapes { Nibble, Notch, Shape, one_rib_leaf, scribble }
 import ./veins { Rank }
 
 test "in spring the stalk of any leaf feeds its whole blade" (corners: List<(i8, i8)>) {
@@ -160,6 +160,24 @@ test "a bite through the stalk kills the whole leaf" {
   expect leaf.loads()[stalk] == 0
   leaf.advance_to(30)
   expect leaf.count(:brown) == leaf.pixels.size
+}
+
+// The claims are about the node `veins.base`, so this is what ties that to the outline.
+fn expect_one_joint(outline: Outline, resolution: Resolution) {
+  var leaf = Leaf(outline, growth.grow(outline, 8), [Bite(0, outline.base, 1e-9)], resolution)
+  leaf.advance_to(0)
+  expect leaf.loads()[stalk] == 0
+}
+
+test "a pinprick on the first point cuts off the whole blade, in any notch" (
+  notch: Notch,
+  extra_pixels: u8,
+) {
+  expect_one_joint(notch.outline(), 64 + Int(extra_pixels))
+}
+
+test "and in any scribble, even if its first point is deep inside it" (corners: List<(i8, i8)>) {
+  expect_one_joint(scribble(corners) else return, 100)
 }
 
 test "a bite that misses the leaf changes nothing" {

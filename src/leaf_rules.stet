@@ -46,6 +46,18 @@ pub proof fn the_year_runs_from_green_to_gone(leaf: Leaf, i: Size) {
   claim Int(now.stage()) >= Int(on_schedule(leaf.spring_remoteness[i], leaf.day).stage())
 }
 
+pub proof fn the_blade_gets_all_its_sap_through_the_base(leaf: Leaf, i: Size, b: Size) {
+  require i < leaf.pixels.size, leaf.pixels[i].feeder < leaf.veins.nodes.size, b < leaf.bites.size
+
+  spec (pixel, bite) = (leaf.pixels[i], leaf.bites[b])
+  claim leaf.veins.passes_through(pixel.feeder, leaf.veins.base)
+  claim if leaf.has_taken(bite) and bite.severs(leaf.veins.piece(leaf.veins.base)) {
+    not pixel.tissue.is_fed()
+  }
+
+  veins.the_blades_veins_all_draw_through_the_base(leaf.veins, pixel.feeder)
+}
+
 pub proof fn a_fed_pixel_has_a_whole_vein_and_is_in_no_hole(leaf: Leaf, i: Size, b: Size) {
   require i < leaf.pixels.size, leaf.pixels[i].tissue.is_fed()
   require b < leaf.bites.size, leaf.has_taken(leaf.bites[b])

@@ -41,13 +41,11 @@ pub fn Linework.new(leaf: Leaf) -> Linework {
 
   // Veins stop at the rim. Only the stalk and the thickest ribs run over it, where they meet.
   for cell, cover in lines.rim { lines.veins[cell] = min(lines.veins[cell], 255 - cover) }
-  base = leaf.veins.nodes.find_where(node => node.at == leaf.outline.base)
-    else panic("the stalk is grown first, and ends at the base")
   var stalk_cover = copy blank
   for id, radius in radii {
     piece = leaf.veins.piece(id)
     if radius > 0.4 * radii[stalk] { stroke(edit lines.veins, grid, piece, radius) }
-    if id <= base {
+    if id <= leaf.veins.base {
       stroke(edit stalk_cover, grid, piece, radius + 2 * rim_radius)
     }
   }

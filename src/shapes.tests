@@ -32,12 +32,21 @@ pub fn scribble(corners: [(i8, i8)]) -> Outline? {
   Outline(corners.map(((x, y)) => point(F64(x), F64(y)))) catch _ { none }
 }
 
+// A square whose first point is at the top of a notch, which may be too narrow for the stalk.
+pub data Notch { depth: u8, slant: u8, width: u8 }
+
+pub fn Notch.outline(self) -> Outline {
+  (top, left) = (90 - Int(@depth *% 97 +% 30) % 70, 40 + Int(@slant *% 59 +% 10) % 20)
+  right = F64(left) + F64(@width % 64) / 4
+  Outline(svg_path.parse("M50 {top} L{left} 100 H0 V0 H100 V100 H{right}"))
+}
+
 // A square blade whose only vein runs straight up its middle.
 pub fn one_rib_leaf(resolution: Resolution, bites: List<Bite> = []) -> Leaf {
   outline = Outline(svg_path.parse("M50 100 H0 V0 H100 V100"))
-  var veins = Veins(outline.foot), tip = stalk
-  for y in reverse 0..=100 {
-    at = if y == 100 { outline.base } else { outline.place_on_page(point(50, F64(y))) }
+  var veins = Veins([outline.foot, outline.base]), tip = veins.base
+  for y in reverse 0..100 {
+    at = outline.place_on_page(point(50, F64(y)))
     tip = veins.sprout(Node { at, parent: tip, rank: :rib })
   }
 

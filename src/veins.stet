@@ -13,17 +13,29 @@ pub data Node { at: Point, parent: NodeId, rank: Rank }
 // The foot of the stalk, which is its own parent.
 pub const stalk: NodeId = 0
 
-pub type Veins { pub readonly nodes: List<Node> }
+pub type Veins {
+  pub readonly nodes: List<Node>,
+  pub readonly base: NodeId,  // the stalk's last node, where it joins the blade
+}
   claim @nodes.size > 0 and @nodes[stalk].parent == stalk
   // A vein can only sprout from an older one, so there are no loops and no loose pieces.
   claim every id in 1..@nodes.size { @nodes[id].parent < id }
+  // Nothing sprouts from partway down the stalk.
+  claim @base < @nodes.size and every id in @base + 1..@nodes.size { @nodes[id].parent >= @base }
 
-pub fn Veins.new(foot: Point) -> Veins {
-  Veins { nodes: [Node { at: foot, parent: stalk, rank: :rib }] }
+// Makes a bare stalk through these points, from its foot to its base.
+pub fn Veins.new(course: [Point]) -> Veins {
+  require course.size > 0
+
+  nodes = List.filled_by(course.size, id => {
+    Node { at: course[id], parent: max(id - 1, stalk), rank: :rib }
+  })
+
+  Veins { nodes, base: nodes.size - 1 }
 }
 
 pub fn Veins.sprout(edit self, node: Node) -> NodeId {
-  require node.parent < @nodes.size
+  require @base <= node.parent < @nodes.size
   claim result == old @nodes.size and identical(@nodes, old @nodes + [node])
 
   @nodes.push(node)
@@ -50,6 +62,16 @@ pub proof fn every_vein_leads_to_the_stalk(veins: Veins, id: NodeId, steps: Int)
 
   if id != stalk {
     every_vein_leads_to_the_stalk(veins, veins.nodes[id].parent, steps - 1)
+  }
+}
+
+pub proof fn the_blades_veins_all_draw_through_the_base(veins: Veins, id: NodeId) {
+  require veins.base <= id < veins.nodes.size
+  claim veins.passes_through(id, veins.base)
+  decreases id
+
+  if id != veins.base {
+    the_blades_veins_all_draw_through_the_base(veins, veins.nodes[id].parent)
   }
 }
 

@@ -3,7 +3,7 @@ import ./shapes { way_to_stalk }
 
 // Builds a tree of any shape: each choice picks the parent of one more node.
 fn tree_of(choices: [u8]) -> Veins {
-  var veins = Veins(point(0, 0))
+  var veins = Veins([point(0, 0)])
   for choice in choices {
     parent = Int(choice) % veins.nodes.size
     _ = veins.sprout(Node { at: point(0, 0), parent, rank: :veinlet })

@@ -15,6 +15,7 @@
 9. Every leaf on a panel matches its date's single picture pixel for pixel, and nothing dead revives from neck to hem.
 10. A ripple never moves, adds or drops a leaf. With none, or one of 0, every leaf has its row's date.
 11. A row's line gives the dates that are really on the cloth.
+12. The stalk joins the blade only at the outline's first point.
 
 ## Other rules
 - The calendar is a northern one, from March 1 to the end of February, with no years. It can't be changed.
@@ -34,6 +35,7 @@
 - A bite shows in the picture of its own date. It severs any vein whose center line it reaches, the stalk included, and a vein that it only grazes still feeds its other side. One that misses the leaf does nothing.
 - A vein is severed a whole piece at a time, so a sliver of tissue on the stalk's side of a hole, up to about 1/300 of the picture, may brown too.
 - A piece that's bitten free stays in the picture, and browns.
+- The stalk may lie over a lobe, which gets no sap from it there. Its last two pixels count as part of the first point.
 - Veins keep the thickness that they had in spring. They're in the same places at any `--size`.
 - Veins go around a slit in the outline, unless it's narrower than about 1/250 of the picture, when they may cross it.
 - The blade's pixels are those inside the outline and those that it passes through. An outline that crosses itself is filled by the even-odd rule, so one that's traced twice is drawn as a bare line. The stalk's own pixels aren't counted.

@@ -68,9 +68,10 @@ The maple's panel takes under a second. The largest is a file of 1.2 GB, which t
 
 The proofs are about what the program works out. Painting the pictures and printing the lines are only tested.
 
-**Any leaf, with any bites, on any date.** Tissue is *cut off* when a bite severs its vein or comes between the two, and it's more *remote* the farther it is from working veins. The geometry is only tested: where the veins run and where they leave the stalk, each pixel's vein and its remoteness, and what a hole covers or comes between.
+**Any leaf, with any bites, on any date.** Tissue is *cut off* when a bite severs its vein or comes between the two, and it's more *remote* the farther it is from working veins. The geometry is only tested: where the veins run, that the stalk ends at the outline's first point, each pixel's vein and its remoteness, and what a hole covers or comes between.
 
 - Every vein leads back to the stalk, and a vein works exactly when nothing on that way is severed.
+- Every pixel gets its sap through the end of the stalk, so a bite that severs that leaves none fed. That no vein sprouts from partway down the stalk is checked on every run.
 - Every pixel of a new leaf is fed. The load of the stalk, and of every other vein, is the exact count of the pixels that draw through it and are alive and not cut off. No pixel is counted twice.
 - A date's leaf has taken every bite up to that date, and no later one. A pixel is eaten exactly when it's in one of their holes. No pixel that's eaten, or beyond a severed vein, is fed.
 - No pixel ever goes back a stage (green, turning, brown, gone), so dead tissue never revives. The veins never move, and no pixel changes its vein.

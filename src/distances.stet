@@ -10,7 +10,7 @@ const unreached = u32.max_value()
 // `label` is whatever the caller wants to know of the nearest source, such as which vein it is.
 pub data Source { cell: Cell, label: Int }
 
-pub data Step { offset: Int, length: Int }
+pub data Step { offset: Int, length: Size }
 
 pub fn steps(grid: Grid) -> [Step; 8] {
   [
@@ -27,10 +27,19 @@ pub fn steps(grid: Grid) -> [Step; 8] {
 
 data Reach { length: u32 = unreached, label: u32 = 0 }
 
+// Whether each cell that's reached has the label of one of these sources.
+spec fn are_labeled_from(cells: [Reach], sources: [Source]) -> Bool {
+  every reach in cells {
+    reach.length == unreached or any source in sources { source.label == reach.label }
+  }
+}
+
 pub type Distances { steps: [Step; 8], cells: List<Reach> }
 
 // `is_open` says which cells can be crossed. A source in any other cell reaches nothing.
 pub fn Distances.new(grid: Grid, is_open: [Bool], sources: [Source]) -> Distances {
+  claim result.cells.size == grid.size() and are_labeled_from(result.cells, sources)
+
   var distances = Distances { steps: steps(grid), cells: List.filled(grid.size(), Reach {}) }
   distances.add(is_open, sources)
   distances
@@ -39,8 +48,14 @@ pub fn Distances.new(grid: Grid, is_open: [Bool], sources: [Source]) -> Distance
 // Adds sources, and only visits the cells that they're nearer to. This is Dijkstra's algorithm. No
 // waiting cell is more than a step ahead, so its queue is a short ring with a list for each length.
 pub fn Distances.add(edit self, is_open: [Bool], sources: [Source]) {
+  claim @cells.size == old @cells.size
+  claim if are_labeled_from(old @cells, sources) { are_labeled_from(@cells, sources) }
+
+  spec is_labeled = are_labeled_from(@cells, sources)
   var waiting = List.filled(diagonal + 1, List<Cell>()), length = 0
   for source in sources {
+    invariant if is_labeled { are_labeled_from(@cells, sources) }
+
     if is_open[source.cell] and @cells[source.cell].length > 0 {
       @cells[source.cell] = Reach { length: 0, label: u32(source.label) }
       waiting[0].push(source.cell)
@@ -48,10 +63,16 @@ pub fn Distances.add(edit self, is_open: [Bool], sources: [Source]) {
   }
 
   while waiting.any(cells => not cells.is_empty()) {
+    invariant if is_labeled { are_labeled_from(@cells, sources) }
+
     while waiting[length % (diagonal + 1)].pop() is some(cell) {
+      invariant if is_labeled { are_labeled_from(@cells, sources) }
+
       reach = @cells[cell]
-      if reach.length < length { continue }
+      if reach.length != length { continue }
       for step in @steps {
+        invariant if is_labeled { are_labeled_from(@cells, sources) }
+
         (next, farther) = (cell + step.offset, length + step.length)
         if farther < @cells[next].length and is_open[next] {
           @cells[next] = Reach { length: u32(farther), label: reach.label }

@@ -196,7 +196,8 @@ fn Grower.forks_by_cost(self, to: Point, rank: Rank) -> List<NodeId> {
     costs.push(costs[node.parent] + toll * distance(nodes[node.parent].at, node.at))
   }
 
-  ids: List<NodeId> = List.filled_by(nodes.size, id => id)
+  // The stalk may lie over the blade, but only its last node is joined to it.
+  ids: List<NodeId> = List.filled_by(nodes.size - @veins.base, i => @veins.base + i)
   ids
     .filter(id => @blade_cell(nodes[id].at) is not none)
     .sorted_by(id => costs[id] + distance(nodes[id].at, to))

@@ -180,6 +180,10 @@ test "and in any scribble, even if its first point is deep inside it" (corners: 
   expect_one_joint(scribble(corners) else return, 100)
 }
 
+test "and in a triangle whose stalk grazes a pixel beside the first point" {
+  expect_one_joint(scribble([(-1, -2), (0, 0), (0, 1)]) else panic("it has an area"), 100)
+}
+
 test "a bite that misses the leaf changes nothing" {
   var bitten = Shape.oval.leaf(bites: [Bite(9, each(point(0, 0), point(-5, 1e9)), 0.05)])
   var spared = Shape.oval.leaf()

@@ -19,6 +19,16 @@ fn is_severed(spring: Leaf, bites: [Bite], id: NodeId) -> Bool {
   bites.any(bite => bite.discs.any(disc => piece.distance_to(disc.center) < disc.radius))
 }
 
+// The cells that a vein gives sap to. The stalk gives none, but where it joins the blade.
+fn cells_served(spring: Leaf, id: NodeId) -> List<Int> {
+  (veins, grid) = (spring.veins, spring.grid)
+  if id < veins.base { return [] }
+  if id > veins.base { return grid.cells_along(veins.piece(id)) }
+  way_to_stalk(veins, id)
+    .filter(node => distance(veins.nodes[node].at, spring.outline.base) * grid.scale <= 2)
+    .flat_map(node => grid.cells_along(veins.piece(node)))
+}
+
 // What some bites leave of the leaf, and how far each cell then is from the veins that work.
 data Remains {
   is_open: List<Bool>,
@@ -38,9 +48,7 @@ fn Remains.new(spring: Leaf, bites: [Bite]) -> Remains {
   // Sap passes through a pixel that its working vein runs through, even if the tissue is eaten.
   var passes_sap = copy is_open
   for pixel in spring.pixels.filter(pixel => is_working[pixel.feeder]) {
-    if spring.grid.cells_along(spring.veins.piece(pixel.feeder)).has(pixel.cell) {
-      passes_sap[pixel.cell] = true
-    }
+    if cells_served(spring, pixel.feeder).has(pixel.cell) { passes_sap[pixel.cell] = true }
   }
 
   Remains {
@@ -55,9 +63,7 @@ fn Remains.new(spring: Leaf, bites: [Bite]) -> Remains {
 fn distances_to(ranks: [Rank], spring: Leaf, is_working: [Bool], is_open: [Bool]) -> Distances {
   var cells = List<Int>()
   for id, node in spring.veins.nodes {
-    if is_working[id] and ranks.has(node.rank) {
-      cells.append(spring.grid.cells_along(spring.veins.piece(id)))
-    }
+    if is_working[id] and ranks.has(node.rank) { cells.append(cells_served(spring, id)) }
   }
 
   Distances(spring.grid, is_open, cells.map(cell => Source { cell, label: 0 }))
@@ -127,7 +133,7 @@ test "and with bites out of order, two on one day, and on the first and last day
   ]
 
   days = [0, day_of(10, 2), day_of(10, 2), day_of(10, 20), 365]
-  expect_as_modeled(each(Shape.oval, Shape.heart, Shape.star, Shape.spiral), bites, days)
+  expect_as_modeled(each(Shape.oval, :heart, :lily_pad, :star, :spiral), bites, days)
 }
 
 test "a vein that's whole still feeds a lobe whose neck has been eaten around it" {

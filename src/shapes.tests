@@ -13,6 +13,7 @@ import ./veins { Node, NodeId, Veins, stalk }
 pub table Shape | path: Str {
   oval          | "M50 100 C0 90 15 30 50 0 C85 30 100 90 50 100"
   heart         | "M50 80 C10 120 -20 50 50 0 C120 50 90 120 50 80"
+  lily_pad      | "M50 50 L47 100 C-15 95 -15 0 50 0 C115 0 115 95 53 100"
   star          | "M50 80 10 90 30 65 0 30 38 45 50 0 62 45 100 30 70 65 90 90"
   spiral        | "M0 100 V0 H100 V100 H40 V40 H60 V80 H80 V20 H20 V100"
   bow_tie       | "M0 0 100 60 100 0 0 60"

@@ -1,6 +1,7 @@
 // How far each pixel lies from the veins that are working.
 import parallel
 import ./distances { Distances, Source }
+import ./geometry { distance }
 import ./grid { Cell, Grid }
 import ./veins { NodeId, Rank, Veins }
 
@@ -12,6 +13,9 @@ table Gauge | finest: Rank | weight: Int {
   any_vein  | :veinlet     | 9
 }
 
+// This much of the stalk, in pixels, can't be told from the point where it joins the blade.
+const joint_length = 2.0
+
 pub type Survey { by_gauge: List<Distances> }
 
 pub data Reading {
@@ -22,17 +26,32 @@ pub data Reading {
 
 // `is_working` is by node, and `is_open` says which cells sap can seep through.
 pub fn Survey.new(veins: Veins, is_working: [Bool], grid: Grid, is_open: [Bool]) -> Survey {
-  by_gauge = parallel.map(Gauge.all, gauge => {
-    var sources = List<Source>()
-    for id, node in veins.nodes {
-      if not is_working[id] or Int(node.rank) > Int(gauge.finest) { continue }
-      for cell in grid.cells_along(veins.piece(id)) { sources.push(Source { cell, label: id }) }
-    }
+  claim every cell in 0..grid.size() {
+    if result.at(cell) is some(reading) { reading.nearest >= veins.base }
+  }
 
-    Distances(grid, is_open, sources)
+  by_gauge = parallel.filled_by(Gauge.all.size, i => {
+    Distances(grid, is_open, sap_sources(veins, is_working, grid, Gauge.all[i].finest))
   })
 
   Survey { by_gauge }
+}
+
+// The cells that working veins run through, down to this rank. The stalk gives no sap to a lobe
+// that it lies over.
+fn sap_sources(veins: Veins, is_working: [Bool], grid: Grid, finest: Rank) -> List<Source> {
+  claim every source in result { source.label >= veins.base }
+
+  joint = veins.nodes[veins.base].at
+  var sources = List<Source>()
+  for id, node in veins.nodes {
+    if id < veins.base and distance(node.at, joint) * grid.scale > joint_length { continue }
+    label = max(id, veins.base)
+    if not is_working[label] or Int(node.rank) > Int(finest) { continue }
+    for cell in grid.cells_along(veins.piece(id)) { sources.push(Source { cell, label }) }
+  }
+
+  sources
 }
 
 // Returns none if no tissue joins this cell to a working rib.

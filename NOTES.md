@@ -35,7 +35,7 @@
 - A bite shows in the picture of its own date. It severs any vein whose center line it reaches, the stalk included, and a vein that it only grazes still feeds its other side. One that misses the leaf does nothing.
 - A vein is severed a whole piece at a time, so a sliver of tissue on the stalk's side of a hole, up to about 1/300 of the picture, may brown too.
 - A piece that's bitten free stays in the picture, and browns.
-- The stalk may lie over a lobe, which gets no sap from it there. Its last two pixels count as part of the first point.
+- The stalk may lie over a lobe, which gets no sap from it there. It's drawn on top, with its own color and rim. Its last two pixels count as part of the first point.
 - Veins keep the thickness that they had in spring. They're in the same places at any `--size`.
 - Veins go around a slit in the outline, unless it's narrower than about 1/250 of the picture, when they may cross it.
 - The blade's pixels are those inside the outline and those that it passes through. An outline that crosses itself is filled by the even-odd rule, so one that's traced twice is drawn as a bare line. The stalk's own pixels aren't counted.

@@ -20,6 +20,7 @@ pub type Linework {
   veins: List<u8>,
   shadows: List<u8>,
   rim: List<u8>,
+  shaft: List<u8>,  // the stalk and its rim, short of where the ribs join it
   overhangs: Map<Cell, Int> = Map<Cell, Int>(),  // see `find_overhangs`
 }
 
@@ -29,7 +30,7 @@ pub fn Linework.new(leaf: Leaf) -> Linework {
 
   grid = leaf.grid
   blank = List.filled(grid.size(), u8(0))
-  var lines = Linework { veins: blank, shadows: blank, rim: blank }
+  var lines = Linework { veins: blank, shadows: blank, rim: blank, shaft: blank }
 
   for side in leaf.outline.edge { stroke(edit lines.rim, grid, side, edging_radius(grid)) }
 
@@ -41,18 +42,34 @@ pub fn Linework.new(leaf: Leaf) -> Linework {
 
   // Veins stop at the rim. Only the stalk and the thickest ribs run over it, where they meet.
   for cell, cover in lines.rim { lines.veins[cell] = min(lines.veins[cell], 255 - cover) }
-  var stalk_cover = copy blank
   for id, radius in radii {
-    piece = leaf.veins.piece(id)
-    if radius > 0.4 * radii[stalk] { stroke(edit lines.veins, grid, piece, radius) }
-    if id <= leaf.veins.base {
-      stroke(edit stalk_cover, grid, piece, radius + 2 * rim_radius)
+    if radius > 0.4 * radii[stalk] { stroke(edit lines.veins, grid, leaf.veins.piece(id), radius) }
+  }
+
+  stalk_cover = lines.lay_stalk(leaf, radii[stalk])
+  lines.overhangs = find_overhangs(leaf, lines, stalk_cover)
+  lines
+}
+
+// Draws the stalk and its rim on top of any lobe that's in its way, and returns what they cover.
+fn Linework.lay_stalk(edit self, leaf: Leaf, radius: F64) -> List<u8> {
+  (grid, with_rim) = (leaf.grid, radius + 2 * rim_radius)
+  pieces = List.filled_by(leaf.veins.base + 1, id => leaf.veins.piece(id))
+  var covers = List.filled(grid.size(), u8(0))
+  for piece in pieces {
+    stroke(edit covers, grid, piece, with_rim)
+    if distance(piece.to, leaf.outline.base) > 2 * with_rim {
+      stroke(edit @shaft, grid, piece, with_rim)
     }
   }
 
-  for cell, cover in stalk_cover { lines.rim[cell] = max(lines.rim[cell], cover) }
-  lines.overhangs = find_overhangs(leaf, lines, stalk_cover)
-  lines
+  for cell, cover in covers {
+    @rim[cell] = max(@rim[cell], cover)
+    @veins[cell] = min(@veins[cell], 255 - @shaft[cell])
+  }
+
+  for piece in pieces { stroke(edit @veins, grid, piece, radius) }
+  covers
 }
 
 // For each cell where a line other than the stalk lies off the blade, finds the position in
@@ -186,7 +203,8 @@ fn Painter.paint_row(self, first: Cell, edit row: [u8]) {
 fn Painter.color(self, cell: Cell, tissue: Tissue?) -> Rgb {
   (background, lace) = (ink(@palette.background), ink(@palette.lace))
   ground = tissue.map(here => @blade_color(cell, here)) else background
-  vein = (tissue else @overhung(cell)).map(here => @palette.vein_color(here)) else @stalk_color
+  beside = if @lines.shaft[cell] > 0 { none } else { tissue else @overhung(cell) }
+  vein = beside.map(here => @palette.vein_color(here)) else @stalk_color
   ground
     .mix(lace, from_byte(@lines.rim[cell]))
     .mix(vein.mix(lace, from_byte(@wounds.stains[cell])), from_byte(@lines.veins[cell]))

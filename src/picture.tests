@@ -220,6 +220,30 @@ test "the stalk is green until the ribs turn, and is lace once they've died" {
   expect stalk_color_on(leaf, day_of(11, 20)) == vein_inks.lace
 }
 
+test "a stalk that lies over a lobe keeps its own color and rim, as the lobe browns under it" {
+  var leaf = Shape.lily_pad.leaf(900)
+  (grid, lines, radius) = (leaf.grid, Linework(leaf), radii_by_counting(leaf)[stalk])
+  leaf.advance_to(each(day_of(7, 15), day_of(11, 10)))
+  picture = colors_of(leaf, lines, vein_inks)
+  own_color = to_color(vein_inks.vein_color(leaf.freshest_tissue()))
+  pieces = List.filled_by(leaf.veins.base + 1, id => leaf.veins.piece(id))
+  var covered = 0
+  for pixel in leaf.pixels {
+    place = grid.center(pixel.cell)
+    if not 0.03 < distance(place, leaf.outline.base) < 0.2 { continue }
+    away = pieces.map(piece => piece.distance_to(place)).min() else panic("a stalk has pieces")
+    depth = radius - away * grid.scale
+    if depth > 0.5 {
+      expect picture[pixel.cell] == own_color
+      covered += 1
+    } else if -0.9 < depth < -0.5 {
+      expect picture[pixel.cell] == vein_inks.lace
+    }
+  }
+
+  expect covered > 500
+}
+
 test "a stalk that's bitten through browns in summer" {
   leaf = Shape.oval.leaf(200, [Bite(day_of(6, 1), Shape.oval.outline().foot, 0.02)])
   expect stalk_color_on(leaf, day_of(5, 31)) == vein_inks.vein

@@ -2,7 +2,10 @@ import colors
 import ./bites { Bite, Disc }
 import ./calendar { Day, day_of }
 import ./geometry { distance }
+import ./growth
+import ./outline { Outline }
 import ./shapes { Nibble, Shape, one_rib_leaf, way_to_stalk }
+import ./svg_path
 
 fn colors_of(leaf: Leaf, lines: Linework, palette: Palette) -> List<colors.Color> {
   header = "P6\n{leaf.grid.width} {leaf.grid.height}\n255\n"
@@ -319,6 +322,37 @@ test "a rim of lace runs around the blade and the stalk, and the fine veins stop
     .map(color => color.blue() > color.red())
   across.dedup()
   expect across == [false, true, false]
+}
+
+const blue = colors.rgb(0, 0, 255)
+
+// In spring, only the rim has any red, and only the background has any green.
+const rim_inks = Palette {
+  ..vein_inks,
+  spring: blue,
+  summer: blue,
+  background: colors.rgb(0, 255, 0),
+}
+
+// Counts the places where tissue or a vein touches the background, with no rim between them.
+fn gaps_in_rim(leaf: Leaf) -> Int {
+  // The stalk's rim is 0.0016 of the picture, and is fainter where that's less than a pixel.
+  least = 255 * min(0.4, 0.7 * 0.0016 * leaf.grid.scale)
+  sides = colors_of(leaf, Linework(leaf), rim_inks).map(color => {
+    if F64(color.red()) >= least { 0 } else if color.blue() > color.green() { 1 } else { -1 }
+  })
+
+  var gaps = 0
+  for cell in 0..sides.size - leaf.grid.width {
+    gaps += [1, leaf.grid.width].count(step => sides[cell] * sides[cell + step] < 0)
+  }
+
+  gaps
+}
+
+test "the rim goes around the ribs of a ginkgo, which are wider than its blade by the stalk" {
+  ginkgo = Outline(svg_path.parse("M50 100 Q48 60 0 40 Q50 -20 100 40 Q52 60 50 100Z"))
+  expect gaps_in_rim(Leaf(ginkgo, growth.grow(ginkgo, 80), [], each(200, 1600))) == 0
 }
 
 test "the silhouette is what the unbitten leaf tints, and bites tint nothing else" (

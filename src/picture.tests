@@ -4,7 +4,7 @@ import ./calendar { Day, day_of }
 import ./geometry { distance }
 import ./growth
 import ./outline { Outline }
-import ./shapes { Nibble, Shape, one_rib_leaf, way_to_stalk }
+import ./shapes { Nibble, Notch, Shape, one_rib_leaf, scribble, way_to_stalk }
 import ./svg_path
 
 fn colors_of(leaf: Leaf, lines: Linework, palette: Palette) -> List<colors.Color> {
@@ -353,6 +353,21 @@ fn gaps_in_rim(leaf: Leaf) -> Int {
 test "the rim goes around the ribs of a ginkgo, which are wider than its blade by the stalk" {
   ginkgo = Outline(svg_path.parse("M50 100 Q48 60 0 40 Q50 -20 100 40 Q52 60 50 100Z"))
   expect gaps_in_rim(Leaf(ginkgo, growth.grow(ginkgo, 80), [], each(200, 1600))) == 0
+}
+
+test "an unbitten leaf's rim is unbroken, at any size" {
+  outline = each(Shape.all).outline()
+  expect gaps_in_rim(Leaf(outline, growth.grow(outline, 20), [], each(64, 150, 400, 1000))) == 0
+}
+
+test "it's unbroken around any scribble" (corners: List<(i8, i8)>, extra_pixels: u8) {
+  outline = scribble(corners) else return
+  expect gaps_in_rim(Leaf(outline, growth.grow(outline, 8), [], 64 + 3 * Int(extra_pixels))) == 0
+}
+
+test "and in any notch, even a hairline that veins cross" (notch: Notch, extra_pixels: u8) {
+  outline = notch.outline()
+  expect gaps_in_rim(Leaf(outline, growth.grow(outline, 8), [], 700 - 2 * Int(extra_pixels))) == 0
 }
 
 test "the silhouette is what the unbitten leaf tints, and bites tint nothing else" (

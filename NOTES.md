@@ -1,6 +1,7 @@
 # Notes
 
 ## Open questions
+- **Should the stalk's rim be bolder in a small picture?** Under 625 pixels it's thinner than a pixel, so it's unbroken but pale. Widening it could change the rows of panels that you already have, so I've left it.
 - **What if a ripple would take a leaf past the date of the row below?** The ticket doesn't say, and its dates could then break rule 9. So the leaf goes past that date only for as long as no more of its blade dies, falls or is eaten, and stays at the last such day. That flattens the ripple where autumn's rows are close in date. Living tissue isn't held back, so a leaf by the seam may be redder than the middle of the row below. Would you rather that no leaf ever passed the next row's date?
 
 ## Rules that must always hold
@@ -16,6 +17,7 @@
 10. A ripple never moves, adds or drops a leaf. With none, or one of 0, every leaf has its row's date.
 11. A row's line gives the dates that are really on the cloth.
 12. The stalk joins the blade only at the outline's first point.
+13. An unbitten leaf's rim is unbroken.
 
 ## Other rules
 - The calendar is a northern one, from March 1 to the end of February, with no years. It can't be changed.
@@ -40,7 +42,7 @@
 - Veins go around a slit in the outline, unless it's narrower than about 1/250 of the picture, when they may cross it.
 - The blade's pixels are those inside the outline and those that it passes through. An outline that crosses itself is filled by the even-odd rule, so one that's traced twice is drawn as a bare line. The stalk's own pixels aren't counted.
 - Veins turn and brown with the tissue that they run through, or with the nearest where they overhang the blade. The stalk does so with the freshest tissue, so it's alive while it feeds any.
-- A thin rim in the lace's color runs around the blade and the stalk all year.
+- A thin rim in the lace's color runs around the blade and the stalk all year, outside any vein that overhangs. It's at least a pixel wide, except around the stalk.
 - The same design always gives the same pictures.
 
 ### A panel

@@ -99,7 +99,7 @@ The proofs are about what the program works out. Painting the pictures and print
 - Finding the blade's pixels, each one's vein and its distances, and the shape of a hole. That a pixel's remoteness is what its distances call for, in spring and after each bite.
 - That a hole between a pixel and its vein cuts it off, that a bite cuts off nothing else, and that tissue which loses a large vein nearby turns sooner. Every pixel is compared with a slow model, in src/model.tests.
 - That a date's leaf doesn't depend on the other dates asked for, or on the order of the bites.
-- The painting: that each vein is as thick as its load calls for, that each pixel shows its own tissue in the right pigments, that veins and the stalk brown when they should, the holes and the rim, that a bite which misses leaves no mark, and that only the lace is left in winter.
+- The painting: that each vein is as thick as its load calls for, that each pixel shows its own tissue in the right pigments, that veins and the stalk brown when they should, the holes, that an unbitten leaf's rim is unbroken, that a bite which misses leaves no mark, and that only the lace is left in winter.
 - Reading designs and dates, that each file shows its own date, and the printed counts.
 - That a panel has just the rows and the leaves that NOTES.md calls for, and is only refused when it should be. Layouts are compared with a slow model, in src/layout.tests.
 - A panel's size, seam and cutting line, which pixels are a leaf's own, and each row's exact date. That every leaf is painted in its place and matches its date's single picture.

@@ -40,15 +40,36 @@ pub fn Linework.new(leaf: Leaf) -> Linework {
     stroke(edit lines.shadows, grid, leaf.veins.piece(id), 1.6 * radius, blur: 4 * radius)
   }
 
-  // Veins stop at the rim. Only the stalk and the thickest ribs run over it, where they meet.
-  for cell, cover in lines.rim { lines.veins[cell] = min(lines.veins[cell], 255 - cover) }
-  for id, radius in radii {
-    if radius > 0.4 * radii[stalk] { stroke(edit lines.veins, grid, leaf.veins.piece(id), radius) }
-  }
-
+  lines.enclose_veins(leaf, radii)
   stalk_cover = lines.lay_stalk(leaf, radii[stalk])
   lines.overhangs = find_overhangs(leaf, lines, stalk_cover)
   lines
+}
+
+// Veins stop at the rim. Only the thickest ribs, and any vein that would stick out beyond it, run
+// over it, and then it goes around the outside of them.
+fn Linework.enclose_veins(edit self, leaf: Leaf, radii: [F64]) {
+  (grid, blade) = (leaf.grid, leaf.grid.blade(leaf.outline))
+  for cell, cover in @rim {
+    @veins[cell] = if blade[cell] { min(@veins[cell], 255 - cover) } else { 0 }
+  }
+
+  var detours = List.filled(grid.size(), u8(0))
+  for id in leaf.veins.base + 1..radii.size {
+    (piece, radius) = (leaf.veins.piece(id), radii[id])
+    sticks_out = cells_near(grid, piece, radius).any(cell => {
+      not blade[cell] and cover_at(grid, cell, piece, radius) > @rim[cell]
+    })
+
+    if sticks_out or radius > 0.4 * radii[stalk] {
+      stroke(edit @veins, grid, piece, radius)
+      stroke(edit detours, grid, piece, radius + max(2 * rim_radius, 1 / grid.scale))
+    }
+  }
+
+  for cell, cover in detours {
+    if not blade[cell] { @rim[cell] = max(@rim[cell], cover) }
+  }
 }
 
 // Draws the stalk and its rim on top of any lobe that's in its way, and returns what they cover.
@@ -72,13 +93,11 @@ fn Linework.lay_stalk(edit self, leaf: Leaf, radius: F64) -> List<u8> {
   covers
 }
 
-// For each cell where a line other than the stalk lies off the blade, finds the position in
-// `leaf.pixels` of the nearest pixel, going along the lines.
+// For each cell where a vein other than the stalk lies off the blade, finds the position in
+// `leaf.pixels` of the nearest pixel, going along the veins.
 fn find_overhangs(leaf: Leaf, lines: Linework, stalk_cover: [u8]) -> Map<Cell, Int> {
-  is_line = List.filled_by(stalk_cover.size, cell => {
-    stalk_cover[cell] == 0 and (lines.veins[cell] > 0 or lines.rim[cell] > 0)
-  })
-
+  is_line =
+    List.filled_by(stalk_cover.size, cell => stalk_cover[cell] == 0 and lines.veins[cell] > 0)
   var sources = List<Source>()
   for index, pixel in leaf.pixels {
     if is_line[pixel.cell] { sources.push(Source { cell: pixel.cell, label: index }) }
@@ -138,14 +157,21 @@ fn vein_radius(area: F64) -> F64 { 0.00022 + 0.0095 * area.pow(0.4) }
 
 // Draws a line with round ends, whose edge fades over `blur`, or else over one pixel.
 fn stroke(edit layer: [u8], grid: Grid, line: Segment, radius: F64, blur: F64 = 0) {
+  for cell in cells_near(grid, line, radius, blur) {
+    layer[cell] = max(layer[cell], cover_at(grid, cell, line, radius, blur))
+  }
+}
+
+fn cells_near(grid: Grid, line: Segment, radius: F64, blur: F64 = 0) -> List<Cell> {
+  grid.cells_within(Bounds.around([line.from, line.to]).padded(radius + max(blur, 1 / grid.scale)))
+}
+
+fn cover_at(grid: Grid, cell: Cell, line: Segment, radius: F64, blur: F64 = 0) -> u8 {
   fade = max(blur, 1 / grid.scale)
 
   // A line that's thinner than its fade is fainter instead.
   strength = min(2 * radius / fade, 1)
-  for cell in grid.cells_within(Bounds.around([line.from, line.to]).padded(radius + fade)) {
-    cover = 0.5 + (radius - line.distance_to(grid.center(cell))) / fade
-    layer[cell] = max(layer[cell], to_byte(min(cover, strength)))
-  }
+  to_byte(min(0.5 + (radius - line.distance_to(grid.center(cell))) / fade, strength))
 }
 
 fn to_byte(level: F64) -> u8 { u8((level * 255 + 0.5).to_int_clamped(0, 255)) }

@@ -336,11 +336,15 @@ const rim_inks = Palette {
 
 // Counts the places where tissue or a vein touches the background, with no rim between them.
 fn gaps_in_rim(leaf: Leaf) -> Int {
-  // The stalk's rim is 0.0016 of the picture, and is fainter where that's less than a pixel.
-  least = 255 * min(0.4, 0.7 * 0.0016 * leaf.grid.scale)
-  sides = colors_of(leaf, Linework(leaf), rim_inks).map(color => {
-    if F64(color.red()) >= least { 0 } else if color.blue() > color.green() { 1 } else { -1 }
-  })
+  stalk_line = Segment { from: leaf.outline.foot, to: leaf.outline.base }
+  var sides = List<Int>()
+  for cell, color in colors_of(leaf, Linework(leaf), rim_inks) {
+    // In pixels. The stalk's rim can be less than one, and a line's ink may be split between two.
+    is_by_stalk = stalk_line.distance_to(leaf.grid.center(cell)) < 0.02 + 1 / leaf.grid.scale
+    width = if is_by_stalk { min(0.0016 * leaf.grid.scale, 1) } else { 1 }
+    is_rim = F64(color.red()) >= 0.45 * 255 * width
+    sides.push(if is_rim { 0 } else if color.blue() > color.green() { 1 } else { -1 })
+  }
 
   var gaps = 0
   for cell in 0..sides.size - leaf.grid.width {
@@ -367,7 +371,13 @@ test "it's unbroken around any scribble" (corners: List<(i8, i8)>, extra_pixels:
 
 test "and in any notch, even a hairline that veins cross" (notch: Notch, extra_pixels: u8) {
   outline = notch.outline()
-  expect gaps_in_rim(Leaf(outline, growth.grow(outline, 8), [], 700 - 2 * Int(extra_pixels))) == 0
+  veins = growth.grow(outline, 8, least: 200)
+  expect gaps_in_rim(Leaf(outline, veins, [], 700 - 2 * Int(extra_pixels))) == 0
+}
+
+test "and around a thick rib that runs along the very edge of the smallest picture" {
+  hook = Outline(svg_path.parse("M0 50 V0 H100 V100 H20 V20 H99.99 V0.01 H0.01 V50"))
+  expect gaps_in_rim(Leaf(hook, growth.grow(hook, 8), [], 64)) == 0
 }
 
 test "the silhouette is what the unbitten leaf tints, and bites tint nothing else" (

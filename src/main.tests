@@ -327,6 +327,39 @@ test "a line gives the date that a leaf was held back to, so that nothing revive
   })
 }
 
+fn rippled_oval(bites: Str) -> Text {
+  measures = `"length": 200, "neck": 420, "hem": 420, "leaf": 100, "dpi": 75, "ripple": 10`
+  oval + `, "fineness": 30, "bites": [` + bites + "]" + panel_of(measures)
+}
+
+test "a bite in the winter lace holds a leaf back" with scenarios {
+  with_design(rippled_oval(`{"date": "01-10", "x": 50, "y": 50, "radius": 20}`), () => {
+    expect run_command("design 12-25 01-05 --panel --out o") == CommandResult {
+      stdout: """
+        panel.ppm: 1328 x 679 pixels at 75 dpi
+        row 1, 12-25 to 01-09, 5 across: the stalk feeds 0 of 25314 pixels (0 green, 0 turning, 0 brown, 25314 gone)
+        row 2, 01-05 to 01-25, 6 across: the stalk feeds 0 of 25314 pixels (0 green, 0 turning, 0 brown, 25314 gone)
+
+        """,
+    }
+  })
+}
+
+test "a bite through the stalk holds a leaf back, and one that misses doesn't" with scenarios {
+  bites = `{"date": "06-07", "x": 150, "y": 50, "radius": 10}, `
+    + `{"date": "06-10", "x": 50, "y": 112, "radius": 10}`
+  with_design(rippled_oval(bites), () => {
+    expect run_command("design 06-01 06-05 --panel --out o") == CommandResult {
+      stdout: """
+        panel.ppm: 1328 x 679 pixels at 75 dpi
+        row 1, 06-01 to 06-09, 5 across: the stalk feeds 25314 of 25314 pixels (25314 green, 0 turning, 0 brown, 0 gone)
+        row 2, 06-05 to 06-25, 6 across: the stalk feeds 25314 of 25314 pixels (25314 green, 0 turning, 0 brown, 0 gone)
+
+        """,
+    }
+  })
+}
+
 test "a bad ripple is refused, with or without --panel" with scenarios {
   with_design(oval + flared_with_ripple(each(31, -1)), () => {
     for command in ["design --panel --out o", "design 10-05 --out o"] {

@@ -80,8 +80,21 @@ fn revives(upper: [Stage], lower: [Stage]) -> Bool {
   false
 }
 
+// The days whose pictures would be different without that day's bites.
+fn days_of_bites_that_show(spring: Leaf) -> List<Day> {
+  lines = Linework(spring)
+  spring.bites.map(bite => bite.day).filter(day => {
+    spared = Leaf(spring.outline, spring.veins, spring.bites.filter(bite => bite.day != day), 66)
+    [night, Palette {}].any(palette => {
+      picture.ppm(on_day(spring, day), lines, palette)
+        != picture.ppm(on_day(spared, day), lines, palette)
+    })
+  })
+}
+
 // A slow model of the leaves' days. It builds each row outward from its middle, by the ticket's
-// words, and takes a day off a leaf for as long as it would revive in any leaf of a lower row.
+// words, and takes a day off a leaf for as long as it would revive or heal in any leaf of a
+// lower row.
 fn model_days(spring: Leaf, layout: Layout, middles: [Day], step: Ripple) -> List<List<Day>> {
   var leaf = copy spring, stages = List<List<Stage>>()
   for day in 0..=365 {
@@ -89,6 +102,7 @@ fn model_days(spring: Leaf, layout: Layout, middles: [Day], step: Ripple) -> Lis
     stages.push(leaf.pixels.map(pixel => pixel.tissue.stage()))
   }
 
+  shown = days_of_bites_that_show(spring)
   var rows = List<List<Day>>()
   for number, row in reverse layout.rows {
     below = rows.flat_map(lower => lower)
@@ -97,6 +111,7 @@ fn model_days(spring: Leaf, layout: Layout, middles: [Day], step: Ripple) -> Lis
       asked += step
       var day: Day = min(asked, 365)
       while below.any(lower => revives(stages[day], stages[lower])) { day -= 1 }
+      while below.any(lower => shown.any(bite_day => lower < bite_day <= day)) { day -= 1 }
       days.insert(0, day)
       days.push(day)
     }
@@ -137,6 +152,17 @@ test "a rippled panel matches the model" (
   step: Ripple,
 ) {
   check_ripple(nibbles, [first, min(first + Int(span), 365)], step)
+}
+
+// Both bites come after every row's own date, when only the ripple can reach them.
+test "no bite heals from neck to hem, whatever it takes" (
+  first: Nibble,
+  second: Nibble,
+  is_in_winter: Bool,
+) {
+  start = if is_in_winter { 290 + first.day % 60 } else { first.day % 290 }
+  nibbles = [Nibble { ..first, day: start + 3 }, Nibble { ..second, day: start + 6 }]
+  check_ripple(nibbles, [start, start + 1], 4)
 }
 
 test "colors, bites and dates never change the rows, and a single date serves them all" {

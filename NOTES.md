@@ -2,7 +2,6 @@
 
 ## Open questions
 - **Should the stalk's rim be bolder in a small picture?** Under 625 pixels it's thinner than a pixel, so it's unbroken but pale. Widening it could change the rows of panels that you already have, so I've left it.
-- **What if a ripple would take a leaf past the date of the row below?** The ticket doesn't say, and its dates could then break rule 9. So the leaf goes past that date only for as long as no more of its blade dies, falls or is eaten, and stays at the last such day. That flattens the ripple where autumn's rows are close in date. Living tissue isn't held back, so a leaf by the seam may be redder than the middle of the row below. Would you rather that no leaf ever passed the next row's date?
 
 ## Rules that must always hold
 1. Before any damage, every vein leads back to the stalk, and the whole blade is fed.
@@ -18,6 +17,7 @@
 11. A row's line gives the dates that are really on the cloth.
 12. The stalk joins the blade only at the outline's first point.
 13. An unbitten leaf's rim is unbroken.
+14. No bite heals from neck to hem.
 
 ## Other rules
 - The calendar is a northern one, from March 1 to the end of February, with no years. It can't be changed.
@@ -35,6 +35,7 @@
 - A bite also cuts a pixel off by coming between it and its vein.
 - Tissue that's still fed, but that no uneaten tissue joins to a rib, counts as the most remote.
 - A bite shows in the picture of its own date. It severs any vein whose center line it reaches, the stalk included, and a vein that it only grazes still feeds its other side. One that misses the leaf does nothing.
+- A hole inside the outline has a dark edge that stays in the winter lace, even if it touches no vein.
 - A vein is severed a whole piece at a time, so a sliver of tissue on the stalk's side of a hole, up to about 1/300 of the picture, may brown too.
 - A piece that's bitten free stays in the picture, and browns.
 - The stalk may lie over a lobe, which gets no sap from it there. It's drawn on top, with its own color and rim. Its last two pixels count as part of the first point.
@@ -58,5 +59,7 @@
 - The k dates are stops, in the year's order and without repeats. Of the m rows left, row r lies r × (k − 1) / (m − 1) stops along, keeping the fraction. Between two stops, it takes that fraction of the days between them, rounded down.
 - `ripple` is a whole number of days from 0 to 30, and 0 by default. Any other value is refused like a bad measure. Without `--panel`, it changes nothing.
 - A row's middle leaf, or its middle pair, has the row's date. Going outward, each pair is `ripple` days later than the leaves just inside it. Leaves may pass the last stop, but one that would pass 02-29 stays there.
-- For rule 9, a leaf is compared with every leaf of every lower row, and not just those straight below it. Tissue that has fallen or been eaten mustn't come back, even brown. The last row is never held back.
+- A leaf may pass the next row's date so long as no more of it, lace and stalk included, dies, falls or is eaten. It stays at the last such day. Living tissue isn't held back, so a leaf by the seam may be redder than the middle of the row below.
+- Any bite that shows in the picture holds a leaf back, even if it only stains it or draws a ring in the winter lace. So does one that's hidden by the design's colors, but would show in the default ones. One that misses doesn't, and nor does one that's lost in an older hole.
+- For rules 9 and 14, a leaf is compared with every leaf of every lower row, and not just those straight below it. Tissue that has fallen or been eaten mustn't come back, even brown. The last row is never held back.
 - A row's line gives its outermost leaves' date too, if that's later than its middle's. The counts are the middle leaf's.

@@ -56,7 +56,7 @@ With `--panel`, only `panel.ppm` is saved. Staggered rows of leaves are added un
     panel.ppm: 4607 x 7855 pixels at 150 dpi
     row 1, 03-20, 1 across: the stalk feeds 133585 of 133585 pixels (133585 green, 0 turning, 0 brown, 0 gone)
 
-With a `ripple`, a row's middle leaf or pair keeps the row's date, and the others are later toward the seams, up to 02-29. Nothing dead may revive from neck to hem, so a leaf only passes the date of the row below for as long as no more of it dies, falls or is eaten. From mid-October to midwinter, that usually stops it at the next row's date. A row whose outermost leaves are later than its middle gives both dates, as they're drawn:
+With a `ripple`, a row's middle leaf or pair keeps the row's date, and the others are later toward the seams, up to 02-29. Nothing dead may revive from neck to hem, and no bite may heal, so a leaf only passes the date of the row below for as long as no more of it, lace and stalk included, dies, falls or is eaten. Any bite that shows in the picture holds it back. From mid-October to midwinter, that usually stops it at the next row's date. A row whose outermost leaves are later than its middle gives both dates, as they're drawn:
 
     row 3, 10-05 to 10-08, 3 across: the stalk feeds 11370 of 11370 pixels (2766 green, 8604 turning, 0 brown, 0 gone)
 
@@ -87,7 +87,7 @@ The proofs are about what the program works out. Painting the pictures and print
 - No row is empty, or above the one before it. That there are at least two is checked on every run, and a panel with fewer is refused.
 - The rows' dates run from the first stop to the last, and never go back.
 
-**A ripple's dates.** Nothing dead may revive from neck to hem, so the program looks for *days of loss*, on which more of the leaf dies, falls or is eaten. The proofs cover the days that it finds. Finding them is only tested, and it misses a bite that takes only bare lace or stalk, so such a hole can be whole again in the row below (see REVIEWS.md).
+**A ripple's dates.** Nothing dead may revive from neck to hem, so the program looks for *days of loss*, on which more tissue dies, falls or is eaten, or a new bite shows in the picture. The proofs cover the days that it finds. Finding them is only tested.
 
 - No leaf has reached a day of loss that was found, unless every leaf of every lower row has too.
 - Each leaf has the date that the ripple calls for, up to 02-29, unless it's held at the day before a loss that the row below hasn't reached. With a ripple of 0, it has its row's date.

@@ -248,8 +248,8 @@ test "bites never make any tissue last longer" (shape: Shape, nibbles: [Nibble; 
 test "an unbitten leaf loses tissue from October 19 to December 21" {
   leaf = Shape.oval.leaf()
   days = [day_of(10, 18), day_of(10, 19), day_of(11, 25), day_of(12, 21), day_of(12, 22)]
-  expect leaf.losses_among(days) == days[1..4]
-  expect leaf.losses_among([]).is_empty()
+  expect leaf.losses_among(days, _ => false) == days[1..4]
+  expect leaf.losses_among([], _ => false).is_empty()
 }
 
 test "a day has a loss exactly when some pixel has died or fallen since the day before" (
@@ -270,6 +270,7 @@ test "a day has a loss exactly when some pixel has died or fallen since the day 
     }
   }
 
-  expect spring.losses_among(year) == losses
-  expect spring.losses_among(year.filter(day => day % 3 == 0)) == losses.filter(day => day % 3 == 0)
+  expect spring.losses_among(year, _ => false) == losses
+  expect spring.losses_among(year.filter(day => day % 3 == 0), _ => false)
+    == losses.filter(day => day % 3 == 0)
 }

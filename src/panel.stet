@@ -7,7 +7,7 @@ import ./grid { Grid, Resolution }
 import ./growth
 import ./layout { Layout, nest }
 import ./leaf { Leaf }
-import ./measures { Measures, Ripple }
+import ./measures { Measures }
 import ./picture { Linework }
 import ./pigments { Palette }
 import ./ripple { DatedRow, leaf_days, overrun_days }
@@ -28,7 +28,12 @@ pub fn draw(chosen: Design, measures: Measures, stops: [Day]) -> Panel {
   var leaf = Leaf(chosen.outline, grown, chosen.bites, size)
   lines = Linework(leaf)
   layout = nest(cloth, lines.silhouette(leaf), measures.pixels(measures.gap)) else fail too_few_rows
-  days = date_leaves(leaf, layout, stops, measures.ripple)
+  dated = date_rows(layout, stops)
+  losses = leaf.losses_among(overrun_days(dated, measures.ripple), later => {
+    picture.shows_new_bite(later, lines, chosen.palette)
+  })
+
+  days = leaf_days(dated, measures.ripple, losses)
 
   // The leaf can't go back in time, so each day is painted once, for all of its places.
   var ppm = bare_cloth(cloth, chosen.palette), rows = List<DrawnRow>()
@@ -45,12 +50,9 @@ pub fn draw(chosen: Design, measures: Measures, stops: [Day]) -> Panel {
   Panel { cloth, rows, ppm }
 }
 
-// Returns the day of each row's leaves, from left to right.
-fn date_leaves(spring: Leaf, layout: Layout, stops: [Day], step: Ripple) -> List<List<Day>> {
+fn date_rows(layout: Layout, stops: [Day]) -> List<DatedRow> {
   middles = days_along(stops, layout.rows.size)
-  rows =
-    List.filled_by(middles.size, i => DatedRow { day: middles[i], count: layout.rows[i].count })
-  leaf_days(rows, step, spring.losses_among(overrun_days(rows, step)))
+  List.filled_by(middles.size, i => DatedRow { day: middles[i], count: layout.rows[i].count })
 }
 
 // The top left corner of a leaf's picture.

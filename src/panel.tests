@@ -1,4 +1,5 @@
 import ./calendar { day_of }
+import ./measures { Ripple }
 import ./shapes { Nibble, Shape }
 import ./tissue { Stage }
 

@@ -1,6 +1,6 @@
 // Draws a leaf as a PPM.
 import shading { Rgb, noise }
-import ./bites { Disc }
+import ./bites { Bite, Disc }
 import ./distances { Distances, Source }
 import ./geometry { Bounds, Point, Segment, distance, encloses, point }
 import ./grid { Cell, Grid }
@@ -124,14 +124,14 @@ pub fn Linework.silhouette(self, leaf: Leaf) -> Silhouette {
 // Even in a small picture, a line along an edge has to hide the steps of the tissue's pixels.
 fn edging_radius(grid: Grid) -> F64 { max(rim_radius, 0.9 / grid.scale) }
 
-// The marks of the bites so far: each hole, the dark line around it, and a soft stain beyond that.
+// The marks of some bites: each hole, the dark line around it, and a soft stain beyond that.
 type Wounds { holes: List<u8>, scars: List<u8>, stains: List<u8> }
 
-fn Wounds.new(leaf: Leaf, lines: Linework) -> Wounds {
+fn Wounds.new(leaf: Leaf, lines: Linework, bites: [Bite]) -> Wounds {
   grid = leaf.grid
   blank = List.filled(grid.size(), u8(0))
   var wounds = Wounds { holes: blank, scars: blank, stains: blank }
-  hits = leaf.past_bites().filter(bite => bite.discs.any(disc => reaches(disc, leaf, lines)))
+  hits = bites.filter(bite => bite.discs.any(disc => reaches(disc, leaf, lines)))
   for disc in hits.flat_map(bite => bite.discs) {
     dot = Segment { from: disc.center, to: disc.center }
     stroke(edit wounds.holes, grid, dot, disc.radius)
@@ -179,12 +179,26 @@ fn to_byte(level: F64) -> u8 { u8((level * 255 + 0.5).to_int_clamped(0, 255)) }
 fn from_byte(level: u8) -> F32 { F32(level) / 255 }
 
 pub fn ppm(leaf: Leaf, lines: Linework, palette: Palette) -> List<u8> {
+  ppm_with_marks(leaf, lines, palette, leaf.past_bites())
+}
+
+// Whether a bite of today's leaves any mark. The default colors are tried too, since the designer's
+// may hide what was eaten.
+pub fn shows_new_bite(leaf: Leaf, lines: Linework, palette: Palette) -> Bool {
+  if not leaf.bites.any(bite => bite.day == leaf.day) { return false }
+  earlier = leaf.bites.filter(bite => bite.day < leaf.day)
+  [palette, Palette {}].any(inks => {
+    ppm(leaf, lines, inks) != ppm_with_marks(leaf, lines, inks, earlier)
+  })
+}
+
+fn ppm_with_marks(leaf: Leaf, lines: Linework, palette: Palette, bites: [Bite]) -> List<u8> {
   grid = leaf.grid
   painter = Painter {
     leaf,
     lines,
     palette,
-    wounds: Wounds(leaf, lines),
+    wounds: Wounds(leaf, lines, bites),
     stalk_color: palette.vein_color(leaf.freshest_tissue()),
   }
 

@@ -136,6 +136,48 @@ test "a bite shows just when it reaches the leaf" (nibble: Nibble, is_above: Boo
   expect (picture_in_june([bite]) != picture_in_june([])) == is_hit
 }
 
+// A bite on the leaf with one rib, in its outline's units.
+fn bite_at(day: Day, x: F64, y: F64, radius: F64) -> Bite {
+  outline = one_rib_leaf(64).outline
+  Bite(day, outline.place_on_page(point(x, y)), outline.length_on_page(radius))
+}
+
+test "a new bite shows unless it misses, or is inside an old hole, whatever the colors" {
+  (x, y, radius, shows) = each(
+    (50.0, 20.0, 3.0, true),    // the rib
+    (0.0, 50.0, 3.0, true),     // the rim
+    (50.0, 110.0, 3.0, true),   // the stalk
+    (20.0, 20.0, 3.0, true),    // no vein
+    (-9.0, 50.0, 3.0, false),   // beside the leaf
+    (50.0, 60.0, 3.0, false),   // inside the old hole
+    (50.0, 60.0, 15.0, false),  // the old hole again
+  )
+
+  day = each(day_of(7, 1), day_of(1, 10))
+  var leaf = one_rib_leaf(200, [bite_at(0, 50, 60, 15), bite_at(day, x, y, radius)])
+  lines = Linework(leaf)
+  hidden = Palette { lace: Palette {}.background, vein: Palette {}.background }
+  for today in day - 1..=day + 1 {
+    leaf.advance_to(today)
+    for palette in [Palette {}, hidden] {
+      expect shows_new_bite(leaf, lines, palette) == (shows and today == day)
+    }
+  }
+}
+
+test "a hole's dark edge stays in the winter lace, even if it touches no vein" {
+  bite = bite_at(each(day_of(6, 10), day_of(1, 10)), 20, 20, 5)
+  var leaf = one_rib_leaf(200, [bite])
+  lines = Linework(leaf)
+  leaf.advance_to(day_of(1, 10))
+  picture = colors_of(leaf, lines, Palette {})
+  middle = leaf.grid.cell_at(bite.discs[0].center)
+  expect picture[middle] == Palette {}.background
+  for step in [1, -1, leaf.grid.width, -leaf.grid.width] {
+    expect List.filled_by(12, i => picture[middle + i * step]).any(color => color.red() < 128)
+  }
+}
+
 const black = colors.rgb(0, 0, 0)
 
 // Only living veins have any blue, and only the lace has any red.

@@ -6,8 +6,8 @@ import ./measures { Ripple }
 pub data DatedRow { day: Day, count: Int } where count > 0
 
 // Returns the day of each row's leaves, from left to right. `rows` go from the neck to the hem.
-// `losses` are the days on which tissue dies or falls, in order. No leaf reaches one before the row
-// below it does, or that tissue would revive there.
+// `losses` are the days on which any of the leaf dies, falls or is eaten, in order. No leaf reaches
+// one before the row below it does, or what was lost would come back there.
 pub fn leaf_days(rows: [DatedRow], ripple: Ripple, losses: [Day]) -> List<List<Day>> {
   proved require never_go_back(rows)
   require losses.is_sorted()

@@ -193,6 +193,9 @@ fn Leaf.take_todays_bites(edit self) {
   claim never_revives(old @pixels, @pixels)
   claim every i, was in old @pixels { @pixels[i].tissue.is_as_worn_as(was.tissue) }
 
+  // A fine lace has a great many pieces, so each bite is tried on them only on its own day.
+  claim before Bite.severs(bite, _) { bite.day == old @day }
+
   eat_holes(edit @is_open, @grid, @bites, @day)
   @last_bitten = @day
   is_working = working_veins(@veins, @bites, @day)

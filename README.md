@@ -13,7 +13,9 @@ Dates are `MM-DD`, in a year that starts on March 1. With none, you get eight th
 
     11-05.ppm: the stalk feeds 484202 of 972482 pixels (0 green, 484202 turning, 471119 brown, 17161 gone)
 
-`--size` is the picture's longer side, from 64 to 16384 pixels. At the default of 1600, the maple's year takes about a second. At the largest, one picture takes about a minute and 11 GB of memory. Each day that has bites adds to the time: a hundred such days add about 8 seconds to the maple's year. The exit code is 2 for a wrong design or command line, and 3 if a picture couldn't be saved. If the lines can't be printed, it's 101, or a closed pipe stops the command.
+`--size` is the picture's longer side, from 64 to 16384 pixels. At the default of 1600, the maple's year takes about a second. At the largest, one picture takes about a minute and 11 GB of memory. The exit code is 2 for a wrong design or command line, and 3 if a picture couldn't be saved. If the lines can't be printed, it's 101, or a closed pipe stops the command.
+
+Each day that has bites adds to the time: a hundred such days add 8 to 15 seconds to the maple's year. They cost more in a fine lace. At a `fineness` of 400, the maple takes about 5 seconds to grow. Each bite then adds about 0.01 seconds, and each day that has any adds up to 0.1 at `--size 200`, or 0.3 at the default size. So a thumbnail with 300 bites takes about 12 seconds if they're spread over 120 days, and 7 if they're all on one.
 
 ## A design
 
@@ -74,6 +76,7 @@ The proofs are about what the program works out. Painting the pictures and print
 - Every pixel gets its sap through the end of the stalk, so a bite that severs that leaves none fed. That no vein sprouts from partway down the stalk is checked on every run.
 - Every pixel of a new leaf is fed. The load of the stalk, and of every other vein, is the exact count of the pixels that draw through it and are alive and not cut off. No pixel is counted twice.
 - A date's leaf has taken every bite up to that date, and no later one. A pixel is eaten exactly when it's in one of their holes. No pixel that's eaten, or beyond a severed vein, is fed.
+- Taking a day's bites tries only those bites on the veins, and no earlier ones. How long that takes is only tested.
 - No pixel ever goes back a stage (green, turning, brown, gone), so dead tissue never revives. The veins never move, and no pixel changes its vein.
 - Living tissue beyond a severed vein is dead within 30 days of the bite. It dies at least a day sooner than in an unbitten leaf, unless it was due to die the next day.
 - The same goes for tissue that a hole parts from its vein, counting from the latest bite. If it's cut off on a date that you ask for, it's dead 30 days later, whatever bites follow.

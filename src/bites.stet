@@ -28,7 +28,33 @@ pub fn Bite.new(day: Day, center: Point, radius: F64) -> Bite {
 
 // A vein is severed when the hole reaches its center line.
 pub fn Bite.severs(self, piece: Segment) -> Bool {
-  @discs.any(disc => piece.distance_to(disc.center) < disc.radius)
+  @surroundings().overlaps(piece.bounds())
+    and @discs.any(disc => piece.distance_to(disc.center) < disc.radius)
+}
+
+// Bounds that hold the hole, with room to spare for rounding.
+fn Bite.surroundings(self) -> Bounds {
+  var bounds = Bounds.empty()
+  for disc in @discs {
+    bounds = bounds.joined(Bounds { low: disc.center, high: disc.center }.padded(2 * disc.radius))
+  }
+
+  bounds
+}
+
+// Marks the nodes whose own pieces this severs.
+pub fn Bite.sever(self, edit is_severed: [Bool], veins: Veins) {
+  require is_severed.size == veins.nodes.size
+  claim every id in 0..is_severed.size {
+    is_severed[id] == ((old is_severed)[id] or @severs(veins.piece(id)))
+  }
+
+  // Nearly every piece is far from the hole, and this rules those out quickly.
+  surroundings = @surroundings()
+  for id in 0..is_severed.size {
+    piece = veins.piece(id)
+    if surroundings.overlaps(piece.bounds()) and @severs(piece) { is_severed[id] = true }
+  }
 }
 
 // Whether this severs any piece of vein between the stalk's foot and `feeder`.

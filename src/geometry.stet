@@ -66,6 +66,23 @@ pub fn Bounds.padded(self, margin: F64) -> Bounds {
   Bounds { low: @low - point(margin, margin), high: @high + point(margin, margin) }
 }
 
+pub fn Bounds.empty() -> Bounds {
+  Bounds { low: point(1, 1) * F64.infinity(), high: point(-1, -1) * F64.infinity() }
+}
+
+pub fn Bounds.joined(self, other: Bounds) -> Bounds {
+  Bounds { low: @low.min(other.low), high: @high.max(other.high) }
+}
+
+pub fn Bounds.overlaps(self, other: Bounds) -> Bool {
+  @low.x <= other.high.x
+    and other.low.x <= @high.x
+    and @low.y <= other.high.y
+    and other.low.y <= @high.y
+}
+
+pub fn Segment.bounds(self) -> Bounds { Bounds { low: @from.min(@to), high: @from.max(@to) } }
+
 pub fn Bounds.longer_side(self) -> F64 { (@high - @low).max_abs_component() }
 
 // Returns where a place is, once these bounds are moved to the origin and their longer side is 1.

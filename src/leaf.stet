@@ -24,6 +24,7 @@ pub type Leaf {
   pub readonly bites: List<Bite>,  // all of the year's, in any order
   last_bitten: Int = -1,  // the day of the latest bites that have been taken, if any
   is_open: List<Bool>,  // whether each cell is in the blade and uneaten
+  is_severed: List<Bool>,  // whether a bite has severed each node's own piece
   farthest: Int,  // the greatest weighted sum of distances, before any bite
   spring_remoteness: ProofOnly<List<Remoteness>>,  // by pixel
 }
@@ -65,6 +66,9 @@ pub type Leaf {
     @is_open.get(pixel.cell) == (pixel.tissue.supply is not :eaten)
   }
 
+  // A piece of vein is severed exactly when a bite that has been taken reaches it.
+  claim are_severed_by(@is_severed, @veins, @bites, @last_bitten)
+
   // What's beyond a severed vein has been drying since the day of that bite.
   claim every pixel in @pixels {
     every bite in @bites {
@@ -81,6 +85,14 @@ pub type Leaf {
 
 spec fn is_in_a_hole(cell: Cell, grid: Grid, bites: [Bite], day: Int) -> Bool {
   any bite in bites { bite.day <= day and bite.eats(grid, cell) }
+}
+
+spec fn are_severed_by(is_severed: [Bool], veins: Veins, bites: [Bite], day: Int) -> Bool {
+  opaque
+
+  is_severed.size == veins.nodes.size and every id in 0..veins.nodes.size {
+    is_severed[id] == any bite in bites { bite.day <= day and bite.severs(veins.piece(id)) }
+  }
 }
 
 pub fn Leaf.has_taken(self, bite: Bite) -> Bool { bite.day <= @last_bitten }
@@ -117,6 +129,7 @@ pub fn Leaf.new(
     pixels.push(Pixel { cell, feeder: reading.nearest, gap: u32(reading.gap), tissue })
   }
 
+  is_severed = List.filled(veins.nodes.size, false)
   spec spring = pixels.map(pixel => pixel.tissue.remoteness)
   Leaf {
     outline,
@@ -125,6 +138,7 @@ pub fn Leaf.new(
     pixels,
     bites,
     is_open: blade,
+    is_severed,
     farthest,
     spring_remoteness: proof_only(spring),
   }
@@ -188,7 +202,7 @@ fn Leaf.age_to(edit self, day: Day) {
 }
 
 fn Leaf.take_todays_bites(edit self) {
-  proved require any bite in @bites { bite.day == @day }
+  proved require @last_bitten < @day and any bite in @bites { bite.day == @day }
   claim @day == old @day and @last_bitten == @day and @is_same_leaf_as(old self)
   claim never_revives(old @pixels, @pixels)
   claim every i, was in old @pixels { @pixels[i].tissue.is_as_worn_as(was.tissue) }
@@ -197,13 +211,45 @@ fn Leaf.take_todays_bites(edit self) {
   claim before Bite.severs(bite, _) { bite.day == old @day }
 
   eat_holes(edit @is_open, @grid, @bites, @day)
+  is_working = sever_veins(edit @is_severed, @veins, @bites, @day)
   @last_bitten = @day
-  is_working = working_veins(@veins, @bites, @day)
   survey = Survey(@veins, is_working, @grid, crossable_cells(@is_open, @pixels, is_working))
-  for edit pixel in @pixels {
+  harm_pixels(edit @pixels, survey, @is_open, is_working, @farthest, @day)
+}
+
+// Gives each pixel the supply and the remoteness that this day's bites leave it.
+fn harm_pixels(
+  edit pixels: [Pixel],
+  survey: Survey,
+  is_open: [Bool],
+  is_working: [Bool],
+  farthest: Int,
+  day: Day,
+) {
+  claim never_revives(old pixels, pixels)
+  claim every i, was in old pixels {
+    identical(pixels[i], Pixel { ..was, tissue: pixels[i].tissue })
+      and pixels[i].tissue.is_as_worn_as(was.tissue)
+      and pixels[i].tissue.thirst == was.tissue.thirst
+  }
+
+  claim every i, was in old pixels {
+    if was.tissue.keeps_pace(day) { pixels[i].tissue.keeps_pace(day) }
+  }
+
+  claim every i, was in old pixels {
+    (pixels[i].tissue.supply is :eaten)
+      == (was.tissue.supply is :eaten or is_open.get(was.cell) == false)
+  }
+
+  claim every pixel in pixels {
+    pixel.tissue.supply is not :intact or is_working.get(pixel.feeder) == true
+  }
+
+  for edit pixel in pixels {
     is_way_clear = survey.gap(pixel.cell) is some(gap) and gap <= pixel.gap
-    left = supply(@is_open[pixel.cell], is_working[pixel.feeder], is_way_clear)
-    pixel.tissue = pixel.tissue.harmed(left, remoteness(survey.at(pixel.cell), @farthest), @day)
+    left = supply(is_open[pixel.cell], is_working[pixel.feeder], is_way_clear)
+    pixel.tissue = pixel.tissue.harmed(left, remoteness(survey.at(pixel.cell), farthest), day)
   }
 }
 
@@ -219,15 +265,24 @@ fn eat_holes(edit is_open: [Bool], grid: Grid, bites: [Bite], day: Day) {
   }
 }
 
-fn working_veins(veins: Veins, bites: [Bite], day: Day) -> List<Bool> {
+// Takes this day's bites, and returns whether each node still works.
+fn sever_veins(edit is_severed: [Bool], veins: Veins, bites: [Bite], day: Day) -> List<Bool> {
+  proved require are_severed_by(is_severed, veins, bites, day - 1)
+  claim are_severed_by(is_severed, veins, bites, day)
   claim result.size == veins.nodes.size
   claim every id in 0..veins.nodes.size {
     result[id] == every bite in bites { bite.day > day or not bite.cuts_off(veins, id) }
   }
 
-  is_severed = List.filled_by(veins.nodes.size, id => {
-    bites.any(bite => bite.day <= day and bite.severs(veins.piece(id)))
-  })
+  for done, bite in bites {
+    invariant is_severed.size == veins.nodes.size and every id in 0..is_severed.size {
+      is_severed[id]
+        == ((old is_severed)[id]
+          or any i in 0..done { bites[i].day == day and bites[i].severs(veins.piece(id)) })
+    }
+
+    if bite.day == day { bite.sever(edit is_severed, veins) }
+  }
 
   veins.working(is_severed)
 }

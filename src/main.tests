@@ -116,6 +116,27 @@ test "a mistake in the design is named, and nothing is drawn" with scenarios {
   })
 }
 
+test "an outline with nothing inside is refused, as a straight line is" with scenarios {
+  around = "C0 90 10 30 50 0 C90 30 100 90 50 100"
+  path = each("M50 100 {around} {around}Z", "M0 0 10 0 10 10 10 0Z")
+  with_design("\"outline\": \"{path}\"", () => {
+    expect run_command("design 07-15 --out o")
+      == CommandResult { exit_code: 2, stderr: "leaf: design: outline: it encloses no area\n" }
+    expect read_file_bytes("o/07-15.ppm") is none
+  })
+}
+
+test "a figure of eight is drawn" with scenarios {
+  with_design(`"outline": "M0 0 10 10 10 0 0 10Z"`, () => {
+    expect run_command("design 07-15 --size 300 --out o") == CommandResult {
+      stdout: """
+        07-15.ppm: the stalk feeds 28596 of 28596 pixels (28596 green, 0 turning, 0 brown, 0 gone)
+
+        """,
+    }
+  })
+}
+
 test "a wrong command line exits with 2, and output that can't be saved with 3" with scenarios {
   with_design(kite, () => {
     for wrong in ["design", "missing -o year", "design 04-31 -o year", "design -o year --size 63"] {

@@ -1,3 +1,4 @@
+import arrays
 import ./geometry { point }
 import ./shapes { Shape }
 import ./svg_path
@@ -11,6 +12,47 @@ test "the stalk hangs straight down from a symmetrical leaf, even out of a notch
 test "an outline has to enclose something" {
   flat = each("M1 1", "M0 0 5 5", "M2 2 2 2 2 2", "M0 0 1 3 2 6 5 15")
   expect Outline(svg_path.parse(flat)) fails BadOutline.no_area
+}
+
+fn is_refused(corners: [Point]) -> Bool {
+  _ = Outline(corners) catch :no_area { return true }
+  false
+}
+
+test "any path that's traced twice, or there and back by other steps, is refused" (
+  steps: List<(i8, i8)>,
+) {
+  path = steps.map(((x, y)) => point(F64(x), F64(y)) / 7)
+  expect is_refused(path + path)
+
+  var retraced = copy path
+  for i in reverse 1..path.size {
+    retraced.extend([path[i].mix(path[i - 1], 0.3), path[i - 1]])
+  }
+
+  expect is_refused(retraced)
+}
+
+test "a triangle is refused just when it's flat, even with a bare line for a tail" (
+  places: [(i8, i8); 4],
+) {
+  [a, b, c, tail] = arrays.map(places, ((x, y)) => point(F64(x), F64(y)))
+  expect is_refused([a, b, c, a, tail]) == ((b - a).cross(c - a) == 0)
+}
+
+test "a thin leaf needs a millionth of the square on its longer side, whichever way it points" {
+  along = heading(each(0.0, 0.03, 0.125, 0.25, 0.6))
+  square = along.max_abs_component().powi(2)
+  for (area, is_too_thin) in [(0.9e-6, true), (1.1e-6, false)] {
+    widest = along * 0.5 + along.perpendicular() * 2 * area * square
+    expect is_refused([point(0, 0), widest, along]) == is_too_thin
+  }
+}
+
+test "loops that go opposite ways don't cancel, and a third tracing fills the outline again" {
+  path =
+    each("M0 0 10 10 10 0 0 10", "M0 0 10 0 0 10 10 10", "M0 0 9 0 9 9 0 0 9 0 9 9 0 0 9 0 9 9")
+  expect not is_refused(svg_path.parse(path))
 }
 
 test "numbers that overflow are refused" {

@@ -41,7 +41,7 @@
 - The stalk may lie over a lobe, which gets no sap from it there. It's drawn on top, with its own color and rim. Its last two pixels count as part of the first point.
 - Veins keep the thickness that they had in spring. They're in the same places at any `--size`.
 - Veins go around a slit in the outline, unless it's narrower than about 1/250 of the picture, when they may cross it.
-- The blade's pixels are those inside the outline and those that it passes through. An outline that crosses itself is filled by the even-odd rule, so one that's traced twice is drawn as a bare line. The stalk's own pixels aren't counted.
+- The blade's pixels are those inside the outline and those that it passes through. An outline that crosses itself is filled by the even-odd rule, so one that's traced twice has nothing inside, and is refused. The stalk's own pixels aren't counted.
 - Veins turn and brown with the tissue that they run through, or with the nearest where they overhang the blade. The stalk does so with the freshest tissue, so it's alive while it feeds any.
 - A thin rim in the lace's color runs around the blade and the stalk all year, outside any vein that overhangs. It's at least a pixel wide, except around the stalk.
 - The same design always gives the same pictures.

@@ -30,7 +30,7 @@ Each day that has bites adds to the time: a hundred such days add 8 to 15 second
 
 | Field | What it is |
 |-|-|
-| `outline` | One shape as SVG path data (a path's `d`), in any units, with y going down. Arcs (`A`) aren't read. The stalk joins at its first point. This is the only field that's required. |
+| `outline` | One shape as SVG path data (a path's `d`), in any units, with y going down. Arcs (`A`) aren't read. The stalk joins at its first point. It's refused if it encloses no area, as when it's traced twice. The limit is about a millionth of the square on its longer side. This is the only field that's required. |
 | `colors` | Any of `spring`, `summer`, `gold`, `red`, `brown` (dead tissue), `vein` (living veins), `lace` (dead veins) and `background`, as opaque CSS colors. |
 | `bites` | Ragged holes, in the outline's units, each made on its date. |
 | `fineness` | About how many holes of the lace fit along the picture, from 8 to 400. It's 80 by default. Lower it for coarse cloth, though under about 20 little is left but the ribs and their branches. |
@@ -102,10 +102,10 @@ The proofs are about what the program works out. Painting the pictures and print
 - Finding the blade's pixels, each one's vein and its distances, and the shape of a hole. That a pixel's remoteness is what its distances call for, in spring and after each bite.
 - That a hole between a pixel and its vein cuts it off, that a bite cuts off nothing else, and that tissue which loses a large vein nearby turns sooner. Every pixel is compared with a slow model, in src/model.tests.
 - That a date's leaf doesn't depend on the other dates asked for, or on the order of the bites.
-- The painting: that each vein is as thick as its load calls for, that each pixel shows its own tissue in the right pigments, that veins and the stalk brown when they should, the holes, that an unbitten leaf's rim is unbroken, that a bite which misses leaves no mark, and that only the lace is left in winter.
-- Reading designs and dates, that each file shows its own date, and the printed counts.
+- The painting: that each vein is as thick as its load calls for, that each pixel shows its own tissue in the right pigments, that veins and the stalk brown when they should, that the stalk lies on top of a lobe, the holes, that an unbitten leaf's rim is unbroken, that a bite which misses leaves no mark, and that only the lace is left in winter.
+- Reading designs and dates, that an outline with nothing inside is refused, that each file shows its own date, and the printed counts.
 - That a panel has just the rows and the leaves that NOTES.md calls for, and is only refused when it should be. Layouts are compared with a slow model, in src/layout.tests.
 - A panel's size, seam and cutting line, which pixels are a leaf's own, and each row's exact date. That every leaf is painted in its place and matches its date's single picture.
-- Finding the days of loss. That a ripple moves no leaf, and that a row's line gives the dates that were painted. Rippled panels are compared with a slow model, pixel for pixel, in src/panel.tests.
+- Finding the days of loss, and so that no bite heals from neck to hem. That a ripple moves no leaf, and that a row's line gives the dates that were painted. Rippled panels are compared with a slow model, pixel for pixel, in src/panel.tests.
 
 Indexes and arithmetic that the compiler couldn't prove safe are checked at run time, and so is that the blade has pixels and that every one can reach a vein in spring. Nothing proves that the command ends, or that those checks never fail.

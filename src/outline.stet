@@ -1,11 +1,15 @@
 // The designer's outline, with a stalk added, laid out on a page whose longer side is 1.
-import ./geometry { Bounds, Point, Segment, encloses, heading, sides }
+import ./geometry { Bounds, Point, Segment, crossings, encloses, heading, point, sides }
 
 // As fractions of the longer side of the blade, and of the whole leaf.
 const stalk_length = 0.2
 const page_margin = 0.04
 
 const stalk_headings = 120
+
+// As a fraction of the square on the blade's longer side.
+const least_area = 1e-6
+const area_strips = 1000
 
 pub type Outline {
   pub readonly edge: List<Segment>,
@@ -30,7 +34,7 @@ pub fn Outline.new(corners: [Point]) -> Outline {
   }
 
   blade = corners.map(corner => drawn.fit(corner))
-  if drawn.longer_side() == 0 or is_flat(blade) { fail BadOutline.no_area }
+  if drawn.longer_side() == 0 or not has_inside(blade) { fail BadOutline.no_area }
 
   foot = place_foot(blade)
   page = Bounds.around(blade + [foot])
@@ -52,9 +56,22 @@ pub fn Outline.length_on_page(self, length: F64) -> F64 {
   length / @drawn.longer_side() / @padded.longer_side()
 }
 
-// Whether the corners are all on one line, but for rounding.
-fn is_flat(blade: [Point]) -> Bool {
-  sides(blade).all(side => (side.from - blade[0]).cross(side.to - blade[0]).abs() < 1e-12)
+// A thin blade could lie between two level strips, so upright ones are tried too.
+fn has_inside(blade: [Point]) -> Bool {
+  area_by_strips(blade) >= least_area
+    or area_by_strips(blade.map(corner => point(corner.y, corner.x))) >= least_area
+}
+
+// Measures what the even-odd rule fills, of a shape in the unit square.
+fn area_by_strips(corners: [Point]) -> F64 {
+  edge = sides(corners)
+  widths = List.filled_by(area_strips, strip => {
+    // This avoids round numbers, where a line that's level but for rounding would fill its strip.
+    y = (F64(strip) + 0.618034) / F64(area_strips)
+    crossings(edge, y).chunks(2).map(span => span[1] - span[0]).sum()
+  })
+
+  widths.sum() / F64(area_strips)
 }
 
 // The stalk points whichever way takes it farthest from the blade.

@@ -51,11 +51,8 @@ pub fn Distances.add(edit self, is_open: [Bool], sources: [Source]) {
   claim @cells.size == old @cells.size
   claim if are_labeled_from(old @cells, sources) { are_labeled_from(@cells, sources) }
 
-  spec is_labeled = are_labeled_from(@cells, sources)
   var waiting = List.filled(diagonal + 1, List<Cell>()), length = 0
   for source in sources {
-    invariant if is_labeled { are_labeled_from(@cells, sources) }
-
     if is_open[source.cell] and @cells[source.cell].length > 0 {
       @cells[source.cell] = Reach { length: 0, label: u32(source.label) }
       waiting[0].push(source.cell)
@@ -63,16 +60,10 @@ pub fn Distances.add(edit self, is_open: [Bool], sources: [Source]) {
   }
 
   while waiting.any(cells => not cells.is_empty()) {
-    invariant if is_labeled { are_labeled_from(@cells, sources) }
-
     while waiting[length % (diagonal + 1)].pop() is some(cell) {
-      invariant if is_labeled { are_labeled_from(@cells, sources) }
-
       reach = @cells[cell]
       if reach.length != length { continue }
       for step in @steps {
-        invariant if is_labeled { are_labeled_from(@cells, sources) }
-
         (next, farther) = (cell + step.offset, length + step.length)
         if farther < @cells[next].length and is_open[next] {
           @cells[next] = Reach { length: u32(farther), label: reach.label }

@@ -1,5 +1,7 @@
 # Reviews
 
+Each review describes the program at its own commit. Bugs 1 to 4 have since been mended, and an outline that's traced twice is refused. The ring of bug 5 and the ripple's hold-back are now rules, in NOTES.md.
+
 ## 2027-01-08, at f721af4
 
 Two bugs, both seen in the built program, and neither mended yet.

@@ -1,4 +1,3 @@
-import arrays
 import ./geometry { point }
 import ./shapes { Shape }
 import ./svg_path
@@ -36,7 +35,7 @@ test "any path that's traced twice, or there and back by other steps, is refused
 test "a triangle is refused just when it's flat, even with a bare line for a tail" (
   places: [(i8, i8); 4],
 ) {
-  [a, b, c, tail] = arrays.map(places, ((x, y)) => point(F64(x), F64(y)))
+  [a, b, c, tail] = places.map(((x, y)) => point(F64(x), F64(y))) else panic("there are four")
   expect is_refused([a, b, c, a, tail]) == ((b - a).cross(c - a) == 0)
 }
 

@@ -13,7 +13,7 @@ Dates are `MM-DD`, in a year that starts on March 1. With none, you get eight th
 
     11-05.ppm: the stalk feeds 484202 of 972482 pixels (0 green, 484202 turning, 471119 brown, 17161 gone)
 
-`--size` is the picture's longer side, from 64 to 16384 pixels. At the default of 1600, the maple's year takes about a second. At the largest, one picture takes about a minute and 11 GB of memory. The exit code is 2 for a wrong design or command line, and 3 if a picture couldn't be saved. If the lines can't be printed, it's 101, or a closed pipe stops the command.
+`--size` is the picture's longer side, from 64 to 16384 pixels. At the default of 1600, the maple's year takes about a second. At the largest, one picture takes about a minute and 11 GB of memory. A thin rim in the lace's color runs around the blade and the stalk all year. Under 625 pixels, the stalk's rim is thinner than a pixel, so it's unbroken but pale. The exit code is 2 for a wrong design or command line, and 3 if a picture couldn't be saved. If the lines can't be printed, it's 101, or a closed pipe stops the command.
 
 Each day that has bites adds to the time: a hundred such days add 8 to 15 seconds to the maple's year. They cost more in a fine lace. At a `fineness` of 400, the maple takes about 5 seconds to grow. Each bite then adds about 0.01 seconds, and each day that has any adds up to 0.1 at `--size 200`, or 0.3 at the default size. So a thumbnail with 300 bites takes about 12 seconds if they're spread over 120 days, and 7 if they're all on one.
 

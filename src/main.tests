@@ -36,6 +36,42 @@ test "with no dates, the year runs from all green to all gone" with scenarios {
   })
 }
 
+test "with no dates, the usual eight are drawn" with scenarios {
+  with_design(oval + `, "fineness": 30`, () => {
+    expect run_command("design --size 197 --out o") == CommandResult {
+      stdout: """
+        03-20.ppm: the stalk feeds 11370 of 11370 pixels (11370 green, 0 turning, 0 brown, 0 gone)
+        07-15.ppm: the stalk feeds 11370 of 11370 pixels (11370 green, 0 turning, 0 brown, 0 gone)
+        10-05.ppm: the stalk feeds 11370 of 11370 pixels (2766 green, 8604 turning, 0 brown, 0 gone)
+        10-13.ppm: the stalk feeds 11370 of 11370 pixels (0 green, 11370 turning, 0 brown, 0 gone)
+        10-22.ppm: the stalk feeds 11308 of 11370 pixels (0 green, 11308 turning, 62 brown, 0 gone)
+        11-05.ppm: the stalk feeds 4534 of 11370 pixels (0 green, 4534 turning, 6836 brown, 0 gone)
+        11-25.ppm: the stalk feeds 0 of 11370 pixels (0 green, 0 turning, 6950 brown, 4420 gone)
+        12-21.ppm: the stalk feeds 0 of 11370 pixels (0 green, 0 turning, 0 brown, 11370 gone)
+
+        """,
+    }
+  })
+}
+
+test "the year runs from 03-01 to 02-29, and is saved in a folder of any depth" with scenarios {
+  dates = "02-29 10-19 03-01 10-18 09-24 10-19"
+  with_design(oval + `, "fineness": 30`, () => {
+    expect run_command("design {dates} --size 197 -o prints/oval") == CommandResult {
+      stdout: """
+        03-01.ppm: the stalk feeds 11370 of 11370 pixels (11370 green, 0 turning, 0 brown, 0 gone)
+        09-24.ppm: the stalk feeds 11370 of 11370 pixels (11370 green, 0 turning, 0 brown, 0 gone)
+        10-18.ppm: the stalk feeds 11370 of 11370 pixels (0 green, 11370 turning, 0 brown, 0 gone)
+        10-19.ppm: the stalk feeds 11369 of 11370 pixels (0 green, 11369 turning, 1 brown, 0 gone)
+        02-29.ppm: the stalk feeds 0 of 11370 pixels (0 green, 0 turning, 0 brown, 11370 gone)
+
+        """,
+    }
+
+    for date in dates.words() { expect saved("prints/oval/{date}.ppm").starts_with("P6\n") }
+  })
+}
+
 test "the designer's colors are used" with scenarios {
   with_design(kite + `, "colors": {"background": "#102030"}`, () => {
     expect run_command("design 06-01 -o year --size 64").exit_code == 0
@@ -51,6 +87,22 @@ test "a bite is placed in the outline's own units" with scenarios {
       "05-02.ppm: the stalk feeds 0 of 1889 pixels (1889 green, 0 turning, 0 brown, 0 gone)",
       "06-01.ppm: the stalk feeds 0 of 1889 pixels (0 green, 0 turning, 1889 brown, 0 gone)",
     ]
+  })
+}
+
+test "a leaf whose stalk is bitten through is brown in a month, and hangs on" with scenarios {
+  bites = `, "bites": [{"date": "06-10", "x": 50, "y": 112, "radius": 6}]`
+  with_design(oval + `, "fineness": 30` + bites, () => {
+    expect run_command("design 06-09 06-10 07-10 11-06 12-21 --size 197 -o o") == CommandResult {
+      stdout: """
+        06-09.ppm: the stalk feeds 11370 of 11370 pixels (11370 green, 0 turning, 0 brown, 0 gone)
+        06-10.ppm: the stalk feeds 0 of 11370 pixels (11370 green, 0 turning, 0 brown, 0 gone)
+        07-10.ppm: the stalk feeds 0 of 11370 pixels (0 green, 0 turning, 11370 brown, 0 gone)
+        11-06.ppm: the stalk feeds 0 of 11370 pixels (0 green, 0 turning, 11370 brown, 0 gone)
+        12-21.ppm: the stalk feeds 0 of 11370 pixels (0 green, 0 turning, 0 brown, 11370 gone)
+
+        """,
+    }
   })
 }
 
@@ -98,6 +150,7 @@ table Mistake | fields: Text                              | message: Str {
   no_outline  | ""                                        | `"outline": is needed`
   bad_path    | `"outline": "M0 0 5"`                     | `outline: expected a number, at character 7`
   flat        | `"outline": "M0 0 5 5"`                   | `outline: it encloses no area`
+  sliver      | `"outline": "M0 0 100 0 50 0.0001Z"`      | `outline: it encloses no area`
   bad_color   | kite + `, "colors": {"red": "rouge"}`     | `"colors.red": must be a color, such as #3366cc`
   clear_color | kite + `, "colors": {"red": "#ff000080"}` | `"colors.red": must be opaque`
   misspelling | kite + `, "colours": {}`                  | `line 1: colours isn't allowed here. Did you mean colors?`
@@ -113,6 +166,17 @@ test "a mistake in the design is named, and nothing is drawn" with scenarios {
     expect run_command("design 06-01 -o year")
       == CommandResult { exit_code: 2, stderr: "leaf: design: {mistake.message}\n" }
     expect read_file_bytes("year/06-01.ppm") is none
+  })
+}
+
+test "an outline with an arc is refused" with scenarios {
+  with_design(`"outline": "M50 100 A50 50 0 1 1 51 100Z"`, () => {
+    expect run_command("design 07-15 --out o") == CommandResult {
+      exit_code: 2,
+      stderr: "leaf: design: outline: expected one of the commands M, L, H, V, C, S, Q, T and Z, at character 10\n",
+    }
+
+    expect read_file_bytes("o/07-15.ppm") is none
   })
 }
 

@@ -347,6 +347,15 @@ test "the hole that's painted is the one that was eaten" {
   }
 }
 
+// From left to right across this place, `vein_inks` show lace, then living vein, then lace again.
+fn expect_vein_between_rims(picture: [colors.Color], leaf: Leaf, place: Point) {
+  middle = leaf.grid.cell_at(place)
+  across = picture[middle - 20..middle + 20].filter(color => color != black)
+  var is_vein = across.map(color => color.blue() > color.red())
+  is_vein.dedup()
+  expect is_vein == [false, true, false] and across.has(vein_inks.vein)
+}
+
 test "a rim of lace runs around the blade and the stalk, and the fine veins stop at it" {
   leaf = Shape.oval.leaf(600)
   picture = colors_of(leaf, Linework(leaf), vein_inks)
@@ -357,13 +366,21 @@ test "a rim of lace runs around the blade and the stalk, and the fine veins stop
     expect picture[leaf.grid.cell_at(side.from)].red() >= 176
   }
 
-  // Across the stalk there's lace, then living vein, and then lace again.
-  middle = leaf.grid.cell_at(leaf.outline.foot.mix(leaf.outline.base, 0.5))
-  var across = picture[middle - 20..middle + 20]
-    .filter(color => color != black)
-    .map(color => color.blue() > color.red())
-  across.dedup()
-  expect across == [false, true, false]
+  expect_vein_between_rims(picture, leaf, leaf.outline.foot.mix(leaf.outline.base, 0.5))
+}
+
+// The leaflet is too small for its rib to count as thick, so that's only drawn for sticking out.
+test "a vein that's wider than a hair-thin neck runs up it, with a rim on both sides" {
+  outline = Outline(svg_path.parse("M50 100 H0 V30 H50 V10 H45 V0 H55 V10 H50.01 V30 H100 V100Z"))
+  var leaf = Leaf(outline, growth.grow(outline, 80), [], 1600)
+  lines = Linework(leaf)
+  leaf.advance_to(day_of(7, 15))
+  expect leaf.pixels.size == 1_084_021 and leaf.loads()[stalk] == 1_084_021
+
+  picture = colors_of(leaf, lines, vein_inks)
+  for y in 11..30 {
+    expect_vein_between_rims(picture, leaf, outline.place_on_page(point(50, F64(y))))
+  }
 }
 
 const blue = colors.rgb(0, 0, 255)

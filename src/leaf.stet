@@ -10,7 +10,7 @@ import ./tissue {
   Remoteness, Stage, Supply, Tissue, autumn, max_remoteness, midwinter, on_schedule,
   worn_tissue_stays_ahead,
 }
-import ./veins { NodeId, Veins, stalk }
+import ./veins { NodeId, Veins, stalk_foot }
 
 // A pixel draws all year from the vein that's nearest in spring, which is `gap` away.
 pub data Pixel { cell: Cell, feeder: NodeId, gap: u32, tissue: Tissue }
@@ -329,7 +329,7 @@ spec fn never_revives(before: [Pixel], after: [Pixel]) -> Bool {
 // The count of pixels that each node feeds today.
 pub fn Leaf.loads(self) -> List<Size> {
   claim result.size == @veins.nodes.size
-  claim result[stalk] == @pixels.count(pixel => pixel.tissue.is_fed())
+  claim result[stalk_foot] == @pixels.count(pixel => pixel.tissue.is_fed())
   claim every id in 0..@veins.nodes.size {
     result[id]
       == @pixels.count(pixel => pixel.tissue.is_fed() and @veins.passes_through(pixel.feeder, id))
@@ -368,7 +368,7 @@ fn Leaf.toll(self) -> (Int, Int) { (@count(:brown), @count(:gone)) }
 
 pub fn Leaf.summary(self) -> Text {
   stages = Stage.all.map(stage => "{@count(stage)} {stage.name}").join(", ")
-  "the stalk feeds {@loads()[stalk]} of {@pixels.size} pixels ({stages})"
+  "the stalk feeds {@loads()[stalk_foot]} of {@pixels.size} pixels ({stages})"
 }
 
 // The position in `pixels` of the first one that's in this cell or a later one.

@@ -8,7 +8,7 @@ import ./veins { Rank }
 test "in spring the stalk of any leaf feeds its whole blade" (corners: List<(i8, i8)>) {
   outline = scribble(corners) else return
   leaf = Leaf(outline, growth.grow(outline, 8), [], 70)
-  expect leaf.loads()[stalk] == leaf.grid.blade(outline).count(is_blade => is_blade)
+  expect leaf.loads()[stalk_foot] == leaf.grid.blade(outline).count(is_blade => is_blade)
 }
 
 // In pixels, as the crow flies.
@@ -58,10 +58,10 @@ test "in autumn the green that's left is nearer the veins than what has turned" 
 test "the stalk's load falls as tissue dies, and is nothing by midwinter" {
   var leaf = Shape.star.leaf()
   leaf.advance_to(day_of(11, 1))
-  expect 0 < leaf.loads()[stalk] < leaf.pixels.size
-  expect leaf.loads()[stalk] == leaf.count(:green) + leaf.count(:turning)
+  expect 0 < leaf.loads()[stalk_foot] < leaf.pixels.size
+  expect leaf.loads()[stalk_foot] == leaf.count(:green) + leaf.count(:turning)
   leaf.advance_to(day_of(12, 21))
-  expect leaf.loads()[stalk] == 0 and leaf.count(:gone) == leaf.pixels.size
+  expect leaf.loads()[stalk_foot] == 0 and leaf.count(:gone) == leaf.pixels.size
 }
 
 fn tissue_at(leaf: Leaf, x: F64, y: F64) -> Tissue {
@@ -72,7 +72,7 @@ test "a bite through the midrib browns the tip in summer, and spares the base" {
   x = Shape.oval.outline().base.x
   var leaf = Shape.oval.leaf(bites: [Bite(day_of(6, 1), point(x, 0.4), 0.03)])
   leaf.advance_to(day_of(5, 31))
-  expect leaf.loads()[stalk] == leaf.pixels.size
+  expect leaf.loads()[stalk_foot] == leaf.pixels.size
 
   leaf.advance_to(day_of(6, 1))
   expect tissue_at(leaf, x, 0.4).stage() == :gone
@@ -80,7 +80,7 @@ test "a bite through the midrib browns the tip in summer, and spares the base" {
 
   leaf.advance_to(day_of(7, 1))
   expect tissue_at(leaf, x, 0.15).stage() == :brown and tissue_at(leaf, x, 0.6).stage() == :green
-  expect leaf.loads()[stalk] == leaf.count(:green)
+  expect leaf.loads()[stalk_foot] == leaf.count(:green)
 }
 
 test "a bite between some tissue and its vein cuts that tissue off, though the vein still works" {
@@ -157,7 +157,7 @@ test "after a bite in autumn, the green that's left is still the nearest to the 
 test "a bite through the stalk kills the whole leaf" {
   var leaf = Shape.star.leaf(bites: [Bite(0, Shape.star.outline().foot, 0.02)])
   leaf.advance_to(0)
-  expect leaf.loads()[stalk] == 0
+  expect leaf.loads()[stalk_foot] == 0
   leaf.advance_to(30)
   expect leaf.count(:brown) == leaf.pixels.size
 }
@@ -166,7 +166,7 @@ test "a bite through the stalk kills the whole leaf" {
 fn expect_one_joint(outline: Outline, resolution: Resolution) {
   var leaf = Leaf(outline, growth.grow(outline, 8), [Bite(0, outline.base, 1e-9)], resolution)
   leaf.advance_to(0)
-  expect leaf.loads()[stalk] == 0
+  expect leaf.loads()[stalk_foot] == 0
 }
 
 test "a pinprick on the first point cuts off the whole blade, in any notch" (
@@ -195,7 +195,7 @@ test "a bite that misses the leaf changes nothing" {
 fn is_severed_below(leaf: Leaf, start: NodeId) -> Bool {
   var id = start
   while not leaf.past_bites().any(bite => bite.severs(leaf.veins.piece(id))) {
-    if id == stalk { return false }
+    if id == stalk_foot { return false }
     id = leaf.veins.nodes[id].parent
   }
 

@@ -8,7 +8,7 @@ import ./leaf { Leaf }
 import ./pigments { Palette, ink }
 import ./silhouette { Silhouette }
 import ./tissue { Tissue }
-import ./veins { stalk }
+import ./veins { stalk_foot }
 
 // As fractions of the page. The rim is the line around the blade and the stalk.
 const rim_radius = 0.0008
@@ -41,7 +41,7 @@ pub fn Linework.new(leaf: Leaf) -> Linework {
   }
 
   lines.enclose_veins(leaf, radii)
-  stalk_cover = lines.lay_stalk(leaf, radii[stalk])
+  stalk_cover = lines.lay_stalk(leaf, radii[stalk_foot])
   lines.overhangs = find_overhangs(leaf, lines, stalk_cover)
   lines
 }
@@ -61,7 +61,7 @@ fn Linework.enclose_veins(edit self, leaf: Leaf, radii: [F64]) {
       not blade[cell] and cover_at(grid, cell, piece, radius) > @rim[cell]
     })
 
-    if sticks_out or radius > 0.4 * radii[stalk] {
+    if sticks_out or radius > 0.4 * radii[stalk_foot] {
       stroke(edit @veins, grid, piece, radius)
       stroke(edit detours, grid, piece, radius + max(2 * rim_radius, 1 / grid.scale))
     }

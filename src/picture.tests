@@ -267,7 +267,7 @@ test "the stalk is green until the ribs turn, and is lace once they've died" {
 
 test "a stalk that lies over a lobe keeps its own color and rim, as the lobe browns under it" {
   var leaf = Shape.lily_pad.leaf(900)
-  (grid, lines, radius) = (leaf.grid, Linework(leaf), radii_by_counting(leaf)[stalk])
+  (grid, lines, radius) = (leaf.grid, Linework(leaf), radii_by_counting(leaf)[stalk_foot])
   leaf.advance_to(each(day_of(7, 15), day_of(11, 10)))
   picture = colors_of(leaf, lines, vein_inks)
   own_color = to_color(vein_inks.vein_color(leaf.freshest_tissue()))
@@ -301,7 +301,7 @@ test "the stalk stays green while it feeds the leaf, even if the pixel where it 
   var leaf = Shape.oval.leaf(200, [Bite(0, joint, 1e-5)])
   expect stalk_color_on(leaf, day_of(7, 15)) == vein_inks.vein
   leaf.advance_to(day_of(7, 15))
-  expect leaf.count(:gone) == 1 and leaf.loads()[stalk] > leaf.pixels.size / 2
+  expect leaf.count(:gone) == 1 and leaf.loads()[stalk_foot] > leaf.pixels.size / 2
 }
 
 fn to_color(mix: Rgb) -> colors.Color { colors.rgb(to_byte(mix.r), to_byte(mix.g), to_byte(mix.b)) }
@@ -375,7 +375,7 @@ test "a vein that's wider than a hair-thin neck runs up it, with a rim on both s
   var leaf = Leaf(outline, growth.grow(outline, 80), [], 1600)
   lines = Linework(leaf)
   leaf.advance_to(day_of(7, 15))
-  expect leaf.pixels.size == 1_084_021 and leaf.loads()[stalk] == 1_084_021
+  expect leaf.pixels.size == 1_084_021 and leaf.loads()[stalk_foot] == 1_084_021
 
   picture = colors_of(leaf, lines, vein_inks)
   for y in 11..30 {

@@ -8,7 +8,7 @@ import ./leaf { Leaf }
 import ./outline { Outline }
 import ./silhouette { Silhouette }
 import ./svg_path
-import ./veins { Node, NodeId, Veins, stalk }
+import ./veins { Node, NodeId, Veins, stalk_foot }
 
 pub table Shape | path: Str {
   oval          | "M50 100 C0 90 15 30 50 0 C85 30 100 90 50 100"
@@ -65,7 +65,7 @@ pub fn Nibble.bite(self) -> Bite {
 // Lists the nodes from this one down to the stalk.
 pub fn way_to_stalk(veins: Veins, start: NodeId) -> List<NodeId> {
   var way: List<NodeId> = [start], id = start
-  while id != stalk {
+  while id != stalk_foot {
     id = veins.nodes[id].parent
     way.push(id)
   }

@@ -10,14 +10,15 @@ pub type NodeId = Size
 // The end of a piece of vein, which draws its sap from `parent`.
 pub data Node { at: Point, parent: NodeId, rank: Rank }
 
-// The foot of the stalk, which is its own parent.
-pub const stalk: NodeId = 0
+// The stalk is the nodes from its foot to the blade's base, `Veins.base`. The foot is its free end,
+// and its own parent.
+pub const stalk_foot: NodeId = 0
 
 pub type Veins {
   pub readonly nodes: List<Node>,
   pub readonly base: NodeId,  // the stalk's last node, where it joins the blade
 }
-  claim @nodes.size > 0 and @nodes[stalk].parent == stalk
+  claim @nodes.size > 0 and @nodes[stalk_foot].parent == stalk_foot
   // A vein can only sprout from an older one, so there are no loops and no loose pieces.
   claim every id in 1..@nodes.size { @nodes[id].parent < id }
   // Nothing sprouts from partway down the stalk.
@@ -28,7 +29,7 @@ pub fn Veins.new(course: [Point]) -> Veins {
   require course.size > 0
 
   nodes = List.filled_by(course.size, id => {
-    Node { at: course[id], parent: max(id - 1, stalk), rank: :rib }
+    Node { at: course[id], parent: max(id - 1, stalk_foot), rank: :rib }
   })
 
   Veins { nodes, base: nodes.size - 1 }
@@ -52,7 +53,7 @@ pub fn Veins.piece(self, id: NodeId) -> Segment {
 
 // Whether following parents from `id` comes to the stalk within so many steps.
 spec fn Veins.leads_to_stalk(self, id: Int, steps: Int) -> Bool {
-  if id == stalk { return true }
+  if id == stalk_foot { return true }
   steps > 0 and 0 <= id < @nodes.size and @leads_to_stalk(@nodes[id].parent, steps - 1)
 }
 
@@ -60,7 +61,7 @@ pub proof fn every_vein_leads_to_the_stalk(veins: Veins, id: NodeId, steps: Int)
   require id < veins.nodes.size, id <= steps
   claim veins.leads_to_stalk(id, steps)
 
-  if id != stalk {
+  if id != stalk_foot {
     every_vein_leads_to_the_stalk(veins, veins.nodes[id].parent, steps - 1)
   }
 }
@@ -84,7 +85,7 @@ pub fn Veins.working(self, is_severed: [Bool]) -> List<Bool> {
 
   var working = List<Bool>()
   for id, node in @nodes {
-    working.push(not is_severed[id] and (id == stalk or working[node.parent]))
+    working.push(not is_severed[id] and (id == stalk_foot or working[node.parent]))
   }
 
   working
@@ -96,14 +97,14 @@ spec fn Veins.is_whole_to_stalk(self, is_severed: [Bool], id: Int) -> Bool {
     == every node in 0..@nodes.size { not (@passes_through(id, node) and is_severed[node]) }
   decreases id
 
-  not is_severed[id] and (id == stalk or @is_whole_to_stalk(is_severed, @nodes[id].parent))
+  not is_severed[id] and (id == stalk_foot or @is_whole_to_stalk(is_severed, @nodes[id].parent))
 }
 
 // Whether sap on its way from the stalk to `feeder` passes through the node `id`.
 pub spec fn Veins.passes_through(self, feeder: Int, id: Int) -> Bool {
   decreases max(feeder, 0)
 
-  feeder == id or (stalk < feeder < @nodes.size and @passes_through(@nodes[feeder].parent, id))
+  feeder == id or (stalk_foot < feeder < @nodes.size and @passes_through(@nodes[feeder].parent, id))
 }
 
 // Returns each node's load: the count of pixels that it feeds, by itself or through the veins
@@ -111,7 +112,7 @@ pub spec fn Veins.passes_through(self, feeder: Int, id: Int) -> Bool {
 pub fn Veins.loads(self, feeders: [NodeId]) -> List<Size> {
   require every feeder in feeders { feeder < @nodes.size }
   claim result.size == @nodes.size
-  claim result[stalk] == feeders.size
+  claim result[stalk_foot] == feeders.size
   claim every id in 0..@nodes.size {
     result[id] == feeders.count(feeder => @passes_through(feeder, id))
   }
@@ -156,7 +157,7 @@ spec fn Veins.has_reached(self, feeder: Int, id: Int, first: Int) -> Bool {
 
 // When a node passes on its load, its parent gains just those pixels, and no other node gains any.
 proof fn passing_on(veins: Veins, feeders: [NodeId], id: Int) {
-  require stalk < id < veins.nodes.size
+  require stalk_foot < id < veins.nodes.size
 
   spec passed = feeders.count(feeder => veins.has_reached(feeder, id, id + 1))
   claim every node in 0..veins.nodes.size {
@@ -175,7 +176,7 @@ proof fn passing_on(veins: Veins, feeders: [NodeId], id: Int) {
 }
 
 proof fn passing_on_one(veins: Veins, feeder: Int, node: Int, id: Int) {
-  require stalk < id < veins.nodes.size
+  require stalk_foot < id < veins.nodes.size
   claim Int(veins.has_reached(feeder, node, id))
     == Int(veins.has_reached(feeder, node, id + 1))
       + Int(node == veins.nodes[id].parent and veins.has_reached(feeder, id, id + 1))

@@ -7,12 +7,12 @@ import ./grid { Cell, Grid, Resolution, whole_part }
 import ./outline { Outline }
 import ./veins { Node, NodeId, Rank, Veins }
 
-// About how many holes of the lace fit along the page.
+// About how many meshes fit along the page. A mesh is a space that the finished lace encloses.
 pub type Fineness = Int where 8 <= it <= 400
 
 // Veins grow on a grid of their own, so that they're the same whatever the size of the picture.
 // It can't show a slit that's only a cell or two wide, so even a coarse lace has a fine grid.
-const cells_per_hole = 10
+const cells_per_mesh = 10
 const least_cells = 800
 const cells_per_piece = 2.5
 
@@ -23,7 +23,8 @@ const branch_bend = 0.09
 // A branch meets the edge squarely if it can, but in a sharp tooth it has to settle for less.
 const edge_slopes: List<F64> = [0.4, 0.15, 0]
 
-const rays_per_gap = 24
+// A clearing is a space between the veins that the lace has yet to fill.
+const rays_per_clearing = 24
 
 table Pass       | rank: Rank {
   ribs           | :rib
@@ -36,7 +37,7 @@ table Pass       | rank: Rank {
 type Grower {
   edge: List<Segment>,
   grid: Grid,
-  hole: F64,  // the width of a hole of the lace, in cells
+  mesh_width: F64,  // in cells
   blade: List<Bool>,
   veins: Veins,
   to_vein: Distances,  // labeled with the nearest node
@@ -47,11 +48,11 @@ type Grower {
 // A way that a new vein could take. Its points don't include the node that it starts from.
 data Course { start: NodeId, points: List<Point> }
 
-// Where a straight line from the middle of a gap ends: on a node, or else at the edge of the blade.
+// Where a straight line from the middle of a clearing ends: on a node, or else at the blade's edge.
 data Ray { heading: Point, length: F64, node: NodeId? }
 
 pub fn grow(outline: Outline, fineness: Fineness, least: Resolution = least_cells) -> Veins {
-  grid = Grid(outline, max(fineness * cells_per_hole, least))
+  grid = Grid(outline, max(fineness * cells_per_mesh, least))
   blade = grid.blade(outline)
   edge = outline.edge.flat_map(side => grid.cells_along(side))
   tissue = List.filled_by(grid.size(), cell => cell).filter(cell => blade[cell])
@@ -59,7 +60,7 @@ pub fn grow(outline: Outline, fineness: Fineness, least: Resolution = least_cell
   var grower = Grower {
     edge: outline.edge,
     grid,
-    hole: grid.scale / F64(fineness),
+    mesh_width: grid.scale / F64(fineness),
     blade,
     veins,
     to_vein: Distances(grid, blade, [
@@ -102,7 +103,7 @@ fn Grower.serve(edit self, pass: Pass, cells: [Cell]) {
   }
 }
 
-// Lace starts from the middle of each gap, which the edge bounds as a vein does.
+// Lace starts from the middle of each clearing, which the edge bounds as a vein does.
 fn Grower.need(self, pass: Pass, cell: Cell) -> Int {
   if pass is :lace { min(@vein_distance(cell), @edge_distance(cell)) } else { @vein_distance(cell) }
 }
@@ -113,8 +114,8 @@ fn Grower.tolerance(self, pass: Pass) -> Int {
     :ribs => 0.27 * @grid.scale
     :branches => 0.04 * @grid.scale
     :inner_branches => 0.046 * @grid.scale
-    :lace => 0.48 * @hole
-    :veinlets => 0.42 * @hole
+    :lace => 0.48 * @mesh_width
+    :veinlets => 0.42 * @mesh_width
   }
 
   whole_part(cells * F64(straight))
@@ -227,7 +228,7 @@ fn Grower.stays_in_blade(self, start: Point, points: [Point]) -> Bool {
   true
 }
 
-// The gap that a curve has to have opened, so many pieces after leaving something at this slope.
+// How far a curve has to be from something, so many pieces after leaving it at this slope.
 fn Grower.clearance(self, pieces: Int, slope: F64) -> Int {
   whole_part(min(F64(pieces) * cells_per_piece * slope, 0.016 * @grid.scale)) * straight
 }
@@ -237,13 +238,15 @@ fn Grower.room(self, points: [Point]) -> F64 {
   F64(points.sum(place => @edge_distance(@grid.cell_at(place)))) / F64(points.size)
 }
 
-// Divides a gap with two or three threads that meet in its middle. Their tips only touch, so the
-// lace has closed holes while the veins are still a tree.
+// Divides a clearing with two or three threads that meet in its middle. Their tips only touch, so
+// the lace has closed meshes while the veins are still a tree.
 fn Grower.weave(edit self, target: Cell) {
   middle = @grid.center(target)
   twist = @rng.float()
-  rays =
-    List.filled_by(rays_per_gap, i => @cast(middle, heading(twist + F64(i) / F64(rays_per_gap))))
+  rays = List.filled_by(
+    rays_per_clearing,
+    i => @cast(middle, heading(twist + F64(i) / F64(rays_per_clearing))),
+  )
   spokes = choose_spokes(rays)
   var tips = List<NodeId>()
   for node in spokes.filter_map(spoke => spoke.node) {

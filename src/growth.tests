@@ -5,7 +5,7 @@ import ./svg_path
 // Goes by the outline and the veins' own geometry, and not by the distances that they grew from.
 fn expect_well_grown(outline: Outline, fineness: Fineness) {
   veins = grow(outline, fineness)
-  grid = Grid(outline, fineness * cells_per_hole)
+  grid = Grid(outline, fineness * cells_per_mesh)
   base = veins.nodes.find_where(node => node.at == outline.base) else panic("no stalk")
   for id in base + 1..veins.nodes.size {
     piece = veins.piece(id)
@@ -97,7 +97,7 @@ test "a lobed leaf has a rib in each lobe" {
   expect rib_tips(grow(Shape.star.outline(), 20)).size == 5
 }
 
-test "the threads close the lace's holes, so there's no long way between the veins" {
+test "the threads close the lace's meshes, so there's no long way between the veins" {
   outline = Shape.oval.outline()
   veins = grow(outline, 30)
   grid = Grid(outline, 600)
@@ -111,9 +111,9 @@ test "the threads close the lace's holes, so there's no long way between the vei
   }
 
   for start in 0..grid.size() by 4999 {
-    hole = Distances(grid, is_open, [Source { cell: start, label: 0 }])
+    mesh = Distances(grid, is_open, [Source { cell: start, label: 0 }])
     for cell in 0..grid.size() {
-      if hole.at(cell) is some(length) { expect length < 100 * straight }
+      if mesh.at(cell) is some(length) { expect length < 100 * straight }
     }
   }
 }

@@ -12,8 +12,8 @@ import ./tissue {
 }
 import ./veins { NodeId, Veins, stalk_foot }
 
-// A pixel draws all year from the vein that's nearest in spring, which is `gap` away.
-pub data Pixel { cell: Cell, feeder: NodeId, gap: u32, tissue: Tissue }
+// A pixel draws all year from the vein that's nearest in spring, which is `vein_distance` away.
+pub data Pixel { cell: Cell, feeder: NodeId, vein_distance: u32, tissue: Tissue }
 
 pub type Leaf {
   pub readonly outline: Outline,
@@ -126,7 +126,12 @@ pub fn Leaf.new(
     if not is_blade { continue }
     reading = survey.at(cell) else panic("the blade is in one piece with the stalk")
     tissue = Tissue(remoteness(reading, farthest))
-    pixels.push(Pixel { cell, feeder: reading.nearest, gap: u32(reading.gap), tissue })
+    pixels.push(Pixel {
+      cell,
+      feeder: reading.nearest,
+      vein_distance: u32(reading.vein_distance),
+      tissue,
+    })
   }
 
   is_severed = List.filled(veins.nodes.size, false)
@@ -247,7 +252,8 @@ fn harm_pixels(
   }
 
   for edit pixel in pixels {
-    is_way_clear = survey.gap(pixel.cell) is some(gap) and gap <= pixel.gap
+    is_way_clear =
+      survey.vein_distance(pixel.cell) is some(distance) and distance <= pixel.vein_distance
     left = supply(is_open[pixel.cell], is_working[pixel.feeder], is_way_clear)
     pixel.tissue = pixel.tissue.harmed(left, remoteness(survey.at(pixel.cell), farthest), day)
   }
@@ -291,7 +297,7 @@ fn sever_veins(edit is_severed: [Bool], veins: Veins, bites: [Bite], day: Day) -
 fn crossable_cells(is_open: [Bool], pixels: [Pixel], is_working: [Bool]) -> List<Bool> {
   var is_crossable = copy is_open
   for pixel in pixels {
-    if pixel.gap == 0 and is_working[pixel.feeder] { is_crossable[pixel.cell] = true }
+    if pixel.vein_distance == 0 and is_working[pixel.feeder] { is_crossable[pixel.cell] = true }
   }
 
   is_crossable

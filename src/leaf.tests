@@ -12,14 +12,14 @@ test "in spring the stalk of any leaf feeds its whole blade" (corners: List<(i8,
 }
 
 // In pixels, as the crow flies.
-fn gap_to_vein(leaf: Leaf, pixel: Pixel, id: NodeId) -> F64 {
+fn distance_to_vein(leaf: Leaf, pixel: Pixel, id: NodeId) -> F64 {
   leaf.veins.piece(id).distance_to(leaf.grid.center(pixel.cell)) * leaf.grid.scale
 }
 
-fn gap_to_nearest(leaf: Leaf, pixel: Pixel, ranks: [Rank]) -> F64 {
+fn distance_to_nearest(leaf: Leaf, pixel: Pixel, ranks: [Rank]) -> F64 {
   var least = F64.infinity()
   for id, node in leaf.veins.nodes {
-    if ranks.has(node.rank) { least = min(least, gap_to_vein(leaf, pixel, id)) }
+    if ranks.has(node.rank) { least = min(least, distance_to_vein(leaf, pixel, id)) }
   }
 
   least
@@ -30,8 +30,8 @@ fn gap_to_nearest(leaf: Leaf, pixel: Pixel, ranks: [Rank]) -> F64 {
 test "each pixel is fed by the vein that's nearest to it" {
   leaf = Shape.oval.leaf(200)
   for pixel in leaf.pixels {
-    expect gap_to_vein(leaf, pixel, pixel.feeder)
-      <= 1.09 * gap_to_nearest(leaf, pixel, Rank.all) + 1.5
+    expect distance_to_vein(leaf, pixel, pixel.feeder)
+      <= 1.09 * distance_to_nearest(leaf, pixel, Rank.all) + 1.5
   }
 }
 
@@ -40,14 +40,15 @@ test "in autumn the green that's left is nearer the veins than what has turned" 
   leaf.advance_to(each(day_of(9, 28), day_of(10, 3), day_of(10, 8)))
   var farthest_green = 0.0, nearest_turned = F64.infinity()
   for pixel in leaf.pixels {
-    gap = (
-      gap_to_nearest(leaf, pixel, [:rib]) + 3 * gap_to_nearest(leaf, pixel, [:rib, :branch])
-        + 9 * gap_to_nearest(leaf, pixel, Rank.all)
+    away = (
+      distance_to_nearest(leaf, pixel, [:rib])
+        + 3 * distance_to_nearest(leaf, pixel, [:rib, :branch])
+        + 9 * distance_to_nearest(leaf, pixel, Rank.all)
     ) / 13
     if pixel.tissue.stage() is :green {
-      farthest_green = max(farthest_green, gap)
+      farthest_green = max(farthest_green, away)
     } else {
-      nearest_turned = min(nearest_turned, gap)
+      nearest_turned = min(nearest_turned, away)
     }
   }
 
@@ -217,7 +218,7 @@ test "bites cut off just the tissue beyond them" (shape: Shape, nibbles: [Nibble
       expect pixel.tissue.supply == :eaten
     } else if is_severed_below(leaf, pixel.feeder) {
       expect pixel.tissue.supply == :cut
-    } else if not is_in_a_hole(leaf, pixel.cell, F64(pixel.gap) / 4.9 / leaf.grid.scale) {
+    } else if not is_in_a_hole(leaf, pixel.cell, F64(pixel.vein_distance) / 4.9 / leaf.grid.scale) {
       // No hole is near enough to lie between the pixel and its vein.
       expect pixel.tissue.supply == :intact
     }

@@ -130,8 +130,8 @@ test "a bite shows just when it reaches the leaf" (nibble: Nibble, is_above: Boo
     (point(0, along), point(-1, 0))
   }
 
-  gap = if is_hit { -0.0004 - F64(nibble.y) / 1000 } else { (2.2 + F64(nibble.y) / 100) / 400 }
-  center = one_rib_leaf(64).outline.place_on_page(edge) + outward * (radius + gap)
+  miss = if is_hit { -0.0004 - F64(nibble.y) / 1000 } else { (2.2 + F64(nibble.y) / 100) / 400 }
+  center = one_rib_leaf(64).outline.place_on_page(edge) + outward * (radius + miss)
   bite = Bite { day: 0, discs: [Disc { center, radius }] }
   expect (picture_in_june([bite]) != picture_in_june([])) == is_hit
 }
@@ -394,7 +394,7 @@ const rim_inks = Palette {
 }
 
 // Counts the places where tissue or a vein touches the background, with no rim between them.
-fn gaps_in_rim(leaf: Leaf) -> Int {
+fn breaks_in_rim(leaf: Leaf) -> Int {
   stalk_line = Segment { from: leaf.outline.foot, to: leaf.outline.base }
   var sides = List<Int>()
   for cell, color in colors_of(leaf, Linework(leaf), rim_inks) {
@@ -405,38 +405,38 @@ fn gaps_in_rim(leaf: Leaf) -> Int {
     sides.push(if is_rim { 0 } else if color.blue() > color.green() { 1 } else { -1 })
   }
 
-  var gaps = 0
+  var breaks = 0
   for cell in 0..sides.size - leaf.grid.width {
-    gaps += [1, leaf.grid.width].count(step => sides[cell] * sides[cell + step] < 0)
+    breaks += [1, leaf.grid.width].count(step => sides[cell] * sides[cell + step] < 0)
   }
 
-  gaps
+  breaks
 }
 
 test "the rim goes around the ribs of a ginkgo, which are wider than its blade by the stalk" {
   ginkgo = Outline(svg_path.parse("M50 100 Q48 60 0 40 Q50 -20 100 40 Q52 60 50 100Z"))
-  expect gaps_in_rim(Leaf(ginkgo, growth.grow(ginkgo, 80), [], each(200, 1600))) == 0
+  expect breaks_in_rim(Leaf(ginkgo, growth.grow(ginkgo, 80), [], each(200, 1600))) == 0
 }
 
 test "an unbitten leaf's rim is unbroken, at any size" {
   outline = each(Shape.all).outline()
-  expect gaps_in_rim(Leaf(outline, growth.grow(outline, 20), [], each(64, 150, 400, 1000))) == 0
+  expect breaks_in_rim(Leaf(outline, growth.grow(outline, 20), [], each(64, 150, 400, 1000))) == 0
 }
 
 test "it's unbroken around any scribble" (corners: List<(i8, i8)>, extra_pixels: u8) {
   outline = scribble(corners) else return
-  expect gaps_in_rim(Leaf(outline, growth.grow(outline, 8), [], 64 + 3 * Int(extra_pixels))) == 0
+  expect breaks_in_rim(Leaf(outline, growth.grow(outline, 8), [], 64 + 3 * Int(extra_pixels))) == 0
 }
 
 test "and in any notch, even a hairline that veins cross" (notch: Notch, extra_pixels: u8) {
   outline = notch.outline()
   veins = growth.grow(outline, 8, least: 200)
-  expect gaps_in_rim(Leaf(outline, veins, [], 700 - 2 * Int(extra_pixels))) == 0
+  expect breaks_in_rim(Leaf(outline, veins, [], 700 - 2 * Int(extra_pixels))) == 0
 }
 
 test "and around a thick rib that runs along the very edge of the smallest picture" {
   hook = Outline(svg_path.parse("M0 50 V0 H100 V100 H20 V20 H99.99 V0.01 H0.01 V50"))
-  expect gaps_in_rim(Leaf(hook, growth.grow(hook, 8), [], 64)) == 0
+  expect breaks_in_rim(Leaf(hook, growth.grow(hook, 8), [], 64)) == 0
 }
 
 test "the silhouette is what the unbitten leaf tints, and bites tint nothing else" (

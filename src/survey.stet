@@ -19,8 +19,8 @@ const joint_length = 2.0
 pub type Survey { by_gauge: List<Distances> }
 
 pub data Reading {
-  nearest: NodeId,  // the end of the nearest piece of vein
-  gap: Int,         // the distance to that piece
+  nearest: NodeId,     // the end of the nearest piece of vein
+  vein_distance: Int,  // to that piece
   weighted_sum: Int,
 }
 
@@ -62,9 +62,13 @@ pub fn Survey.at(self, cell: Cell) -> Reading? {
   }
 
   any_vein = @by_gauge[Int(Gauge.any_vein)]
-  Reading { nearest: try any_vein.nearest(cell), gap: try @gap(cell), weighted_sum }
+  Reading {
+    nearest: try any_vein.nearest(cell),
+    vein_distance: try @vein_distance(cell),
+    weighted_sum,
+  }
 }
 
 // The distance to the nearest working vein of any kind. A cell can have one and no Reading, since a
 // vein can pass where no tissue is left.
-pub fn Survey.gap(self, cell: Cell) -> Int? { @by_gauge[Int(Gauge.any_vein)].at(cell) }
+pub fn Survey.vein_distance(self, cell: Cell) -> Int? { @by_gauge[Int(Gauge.any_vein)].at(cell) }

@@ -9,8 +9,26 @@ const nibbles = 9
 
 pub data Disc { center: Point, radius: F64 }
 
-// The hole is all of the discs together.
-pub data Bite { day: Day, discs: List<Disc> }
+pub fn Disc.widened(self, margin: F64) -> Disc { Disc { ..self, radius: @radius + margin } }
+
+pub fn Disc.bounds(self) -> Bounds { Bounds.around([@center]).padded(@radius) }
+
+pub fn Disc.covers(self, place: Point) -> Bool { distance(place, @center) < @radius }
+
+pub type Bite {
+  pub readonly day: Day,
+  pub readonly discs: List<Disc>,  // the hole is all of these together
+  surroundings: Bounds,            // around the hole, with room to spare for rounding
+}
+
+pub fn Bite.of_discs(day: Day, take discs: List<Disc>) -> Bite {
+  var surroundings = Bounds.empty()
+  for disc in discs {
+    surroundings = surroundings.joined(disc.widened(disc.radius).bounds())
+  }
+
+  Bite { day, discs, surroundings }
+}
 
 // Makes a ragged hole, whose edge lies between 60% of the radius and all of it.
 pub fn Bite.new(day: Day, center: Point, radius: F64) -> Bite {
@@ -23,23 +41,14 @@ pub fn Bite.new(day: Day, center: Point, radius: F64) -> Bite {
     discs.push(Disc { center: center + direction * (reach - size), radius: size })
   }
 
-  Bite { day, discs }
+  Bite.of_discs(day, discs)
 }
 
 // A vein is severed when the hole reaches its center line.
 pub fn Bite.severs(self, piece: Segment) -> Bool {
-  @surroundings().overlaps(piece.bounds())
+  // Nearly every piece is far from the hole, and the bounds rule those out quickly.
+  @surroundings.overlaps(piece.bounds())
     and @discs.any(disc => piece.distance_to(disc.center) < disc.radius)
-}
-
-// Bounds that hold the hole, with room to spare for rounding.
-fn Bite.surroundings(self) -> Bounds {
-  var bounds = Bounds.empty()
-  for disc in @discs {
-    bounds = bounds.joined(Bounds { low: disc.center, high: disc.center }.padded(2 * disc.radius))
-  }
-
-  bounds
 }
 
 // Marks the nodes whose own pieces this severs.
@@ -49,11 +58,8 @@ pub fn Bite.sever(self, edit is_severed: [Bool], veins: Veins) {
     is_severed[id] == ((old is_severed)[id] or @severs(veins.piece(id)))
   }
 
-  // Nearly every piece is far from the hole, and this rules those out quickly.
-  surroundings = @surroundings()
   for id in 0..is_severed.size {
-    piece = veins.piece(id)
-    if surroundings.overlaps(piece.bounds()) and @severs(piece) { is_severed[id] = true }
+    if @severs(veins.piece(id)) { is_severed[id] = true }
   }
 }
 
@@ -83,7 +89,6 @@ fn Bite.known_cells(self, grid: Grid) -> List<Cell>? { @cells(grid) }
 // The cells whose centers are in the hole. A cell may be listed more than once.
 pub fn Bite.cells(self, grid: Grid) -> List<Cell> {
   @discs.flat_map(disc => {
-    nearby = grid.cells_within(Bounds.around([disc.center]).padded(disc.radius))
-    nearby.filter(cell => distance(grid.center(cell), disc.center) < disc.radius)
+    grid.cells_within(disc.bounds()).filter(cell => disc.covers(grid.center(cell)))
   })
 }

@@ -33,7 +33,7 @@ test "a hole's edge lies between 60% of its radius and all of it" (x: u8, y: u8)
 }
 
 test "a bite severs a vein anywhere along its center line, and not beside it" {
-  bite = Bite { day: 0, discs: [Disc { center: point(0, 0), radius: 1 }] }
+  bite = Bite.of_discs(0, [Disc { center: point(0, 0), radius: 1 }])
   expect bite.severs(Segment { from: point(-5, 0.99), to: point(5, 0.99) })
   expect bite.severs(Segment { from: point(0.99, 0), to: point(5, 0) })
   expect bite.severs(Segment { from: point(5, 0), to: point(0.99, 0) })

@@ -99,7 +99,7 @@ test "a bite between some tissue and its vein cuts that tissue off, though the v
 test "a bite that only grazes a vein cuts nothing off on its other side" {
   rib = one_rib_leaf(100).outline.base.x
   hole = Disc { center: point(rib + 0.1001, 0.4), radius: 0.1 }
-  var leaf = one_rib_leaf(100, [Bite { day: 0, discs: [hole] }])
+  var leaf = one_rib_leaf(100, [Bite.of_discs(0, [hole])])
   leaf.advance_to(30)
   expect tissue_at(leaf, rib + 0.3, 0.4).stage() == :brown
   expect tissue_at(leaf, rib - 0.3, 0.4).is_fed()
@@ -117,7 +117,7 @@ test "however near holes come to a whole vein, it feeds all of its other side" (
     radius = 0.005 + F64(nibble.size) / 1000
     away = radius + (F64(nibble.x) + 1) / 256 / F64(resolution)
     center = point(rib + side * away, F64(nibble.y *% 59 +% 120) / 255)
-    Bite { day: 0, discs: [Disc { center, radius }] }
+    Bite.of_discs(0, [Disc { center, radius }])
   })
 
   var leaf = one_rib_leaf(resolution, bites)

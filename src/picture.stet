@@ -2,7 +2,7 @@
 import shading { Rgb, noise }
 import ./bites { Bite, Disc }
 import ./distances { Distances, Source }
-import ./geometry { Bounds, Point, Segment, distance, encloses, point }
+import ./geometry { Point, Segment, distance, encloses, point }
 import ./grid { Cell, Grid }
 import ./leaf { Leaf }
 import ./pigments { Palette, ink }
@@ -13,6 +13,9 @@ import ./veins { stalk_foot }
 // As fractions of the page. The rim is the line around the blade and the stalk.
 const rim_radius = 0.0008
 const stain_width = 0.009
+
+// In pixels, rounded up. No part of a cell is farther than this from its center.
+const half_diagonal = 0.71
 
 // The lines that stay the same all year. Each list has how much of each cell is covered, out
 // of 255.
@@ -145,10 +148,9 @@ fn Wounds.new(leaf: Leaf, lines: Linework, bites: [Bite]) -> Wounds {
 // Whether a disc is on the blade, or overlaps a cell of the rim, the stalk or any other vein.
 fn reaches(disc: Disc, leaf: Leaf, lines: Linework) -> Bool {
   if encloses(leaf.outline.edge, disc.center) { return true }
-  reach = disc.radius + 0.71 / leaf.grid.scale
-  leaf.grid.cells_within(Bounds.around([disc.center]).padded(reach)).any(cell => {
-    distance(leaf.grid.center(cell), disc.center) < reach
-      and (lines.rim[cell] > 0 or lines.veins[cell] > 0)
+  reach = disc.widened(half_diagonal / leaf.grid.scale)
+  leaf.grid.cells_within(reach.bounds()).any(cell => {
+    reach.covers(leaf.grid.center(cell)) and (lines.rim[cell] > 0 or lines.veins[cell] > 0)
   })
 }
 
@@ -163,7 +165,7 @@ fn stroke(edit layer: [u8], grid: Grid, line: Segment, radius: F64, blur: F64 = 
 }
 
 fn cells_near(grid: Grid, line: Segment, radius: F64, blur: F64 = 0) -> List<Cell> {
-  grid.cells_within(Bounds.around([line.from, line.to]).padded(radius + max(blur, 1 / grid.scale)))
+  grid.cells_within(line.bounds().padded(radius + max(blur, 1 / grid.scale)))
 }
 
 fn cover_at(grid: Grid, cell: Cell, line: Segment, radius: F64, blur: F64 = 0) -> u8 {

@@ -1,7 +1,7 @@
 import colors
 import ./bites { Bite, Disc }
 import ./calendar { Day, day_of }
-import ./geometry { distance }
+import ./geometry { Bounds, distance }
 import ./growth
 import ./outline { Outline }
 import ./shapes { Nibble, Notch, Shape, one_rib_leaf, scribble, way_to_stalk }
@@ -118,7 +118,7 @@ fn picture_in_june(bites: List<Bite>) -> List<u8> {
 test "a bite that just misses the blade leaves no stain on it" {
   edge = one_rib_leaf(64).outline.place_on_page(point(0, 50))
   hole = Disc { center: edge - point(0.026, 0), radius: 0.02 }
-  expect picture_in_june([Bite { day: 0, discs: [hole] }]) == picture_in_june([])
+  expect picture_in_june([Bite.of_discs(0, [hole])]) == picture_in_june([])
 }
 
 // The rim and its soft edge reach about two pixels from the outline.
@@ -132,7 +132,7 @@ test "a bite shows just when it reaches the leaf" (nibble: Nibble, is_above: Boo
 
   miss = if is_hit { -0.0004 - F64(nibble.y) / 1000 } else { (2.2 + F64(nibble.y) / 100) / 400 }
   center = one_rib_leaf(64).outline.place_on_page(edge) + outward * (radius + miss)
-  bite = Bite { day: 0, discs: [Disc { center, radius }] }
+  bite = Bite.of_discs(0, [Disc { center, radius }])
   expect (picture_in_june([bite]) != picture_in_june([])) == is_hit
 }
 
@@ -229,7 +229,7 @@ test "wherever a vein is drawn, it's alive or dead with tissue that's beside it"
   nibbles: [Nibble; 3],
   day: Day,
 ) {
-  bites = nibbles.map(nibble => Bite { ..nibble.bite(), day: 0 })
+  bites = nibbles.map(nibble => Nibble { ..nibble, day: 0 }.bite())
   var leaf = shape.leaf(150, bites)
   (grid, lines, reach) = (leaf.grid, Linework(leaf), 0.025)
   leaf.advance_to(day)

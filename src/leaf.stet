@@ -216,7 +216,8 @@ fn Leaf.take_todays_bites(edit self) {
   claim before Bite.severs(bite, _) { bite.day == old @day }
 
   eat_holes(edit @is_open, @grid, @bites, @day)
-  is_working = sever_veins(edit @is_severed, @veins, @bites, @day)
+  sever_veins(edit @is_severed, @veins, @bites, @day)
+  is_working = working_veins(@is_severed, @veins, @bites, @day)
   @last_bitten = @day
   survey = Survey(@veins, is_working, @grid, crossable_cells(@is_open, @pixels, is_working))
   harm_pixels(edit @pixels, survey, @is_open, is_working, @farthest, @day)
@@ -271,14 +272,9 @@ fn eat_holes(edit is_open: [Bool], grid: Grid, bites: [Bite], day: Day) {
   }
 }
 
-// Takes this day's bites, and returns whether each node still works.
-fn sever_veins(edit is_severed: [Bool], veins: Veins, bites: [Bite], day: Day) -> List<Bool> {
+fn sever_veins(edit is_severed: [Bool], veins: Veins, bites: [Bite], day: Day) {
   proved require are_severed_by(is_severed, veins, bites, day - 1)
   claim are_severed_by(is_severed, veins, bites, day)
-  claim result.size == veins.nodes.size
-  claim every id in 0..veins.nodes.size {
-    result[id] == every bite in bites { bite.day > day or not bite.cuts_off(veins, id) }
-  }
 
   for done, bite in bites {
     invariant is_severed.size == veins.nodes.size and every id in 0..is_severed.size {
@@ -288,6 +284,15 @@ fn sever_veins(edit is_severed: [Bool], veins: Veins, bites: [Bite], day: Day) -
     }
 
     if bite.day == day { bite.sever(edit is_severed, veins) }
+  }
+}
+
+// Whether sap still reaches each node. `bites` and `day` are only for the claims.
+fn working_veins(is_severed: [Bool], veins: Veins, bites: [Bite], day: Day) -> List<Bool> {
+  proved require are_severed_by(is_severed, veins, bites, day)
+  claim result.size == veins.nodes.size
+  claim every id in 0..veins.nodes.size {
+    result[id] == every bite in bites { bite.day > day or not bite.cuts_off(veins, id) }
   }
 
   veins.working(is_severed)

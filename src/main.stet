@@ -52,7 +52,7 @@ fn draw_year(chosen: Design, days: [Day], size: Resolution, folder: Path) {
   for day in days {
     leaf.advance_to(day)
     name = "{Date { day }}.ppm"
-    io.save("{folder}/{name}", picture.ppm(leaf, lines, chosen.palette))
+    io.save("{folder}/{name}", picture.paint(leaf, lines, chosen.palette).file)
     Console.print("{name}: {leaf.summary()}")
   }
 }
@@ -61,7 +61,7 @@ fn draw_panel(chosen: Design, stops: [Day], folder: Path) {
   measures = chosen.panel else fail BadDesign { message: `"panel": is needed for --panel` }
   drawn = panel.draw(chosen, measures, stops)
   io.make_folders(folder)
-  io.save("{folder}/panel.ppm", drawn.ppm)
+  io.save("{folder}/panel.ppm", drawn.picture.file)
 
   cloth = drawn.cloth
   Console.print("panel.ppm: {cloth.width()} x {cloth.height()} pixels at {measures.dpi} dpi")

@@ -137,7 +137,7 @@ test "each file shows the designer's leaf on its own date, with the veins of spr
       var dated = copy spring
       dated.advance_to(day)
       expect saved("year/{Date { day }}.ppm")
-        == picture.ppm(dated, Linework(spring), chosen.palette)
+        == picture.paint(dated, Linework(spring), chosen.palette).file
     }
   })
 }

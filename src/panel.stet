@@ -10,12 +10,14 @@ import ./leaf { Leaf }
 import ./measures { Measures }
 import ./picture { Linework }
 import ./pigments { Palette }
+import ./ppm { Ppm }
 import ./ripple { DatedRow, leaf_days, overrun_days }
+import ./silhouette { Silhouette }
 
 // `day` and `summary` are the middle leaf's.
 pub data DrawnRow { day: Day, outermost: Day, leaves: Int, summary: Text }
 
-pub data Panel { cloth: Cloth, rows: List<DrawnRow>, ppm: List<u8> }
+pub data Panel { cloth: Cloth, rows: List<DrawnRow>, picture: Ppm }
 
 // `stops` are in the year's order.
 pub fn draw(chosen: Design, measures: Measures, stops: [Day]) -> Panel {
@@ -36,18 +38,18 @@ pub fn draw(chosen: Design, measures: Measures, stops: [Day]) -> Panel {
   days = leaf_days(dated, measures.ripple, losses)
 
   // The leaf can't go back in time, so each day is painted once, for all of its places.
-  var ppm = bare_cloth(cloth, chosen.palette), rows = List<DrawnRow>()
+  var panel = bare_cloth(cloth, chosen.palette), rows = List<DrawnRow>()
   for day, corners in corners_by_day(layout, days) {
     if corners.is_empty() { continue }
     leaf.advance_to(day)
-    single = picture.ppm(leaf, lines, chosen.palette)
-    for corner in corners { lay_leaf(edit ppm, single, layout, corner) }
+    single = picture.paint(leaf, lines, chosen.palette)
+    for corner in corners { lay_leaf(edit panel, single, layout.shape, corner) }
     while days.get(rows.size) is some(row) and row[row.size / 2] == day {
       rows.push(DrawnRow { day, outermost: row[0], leaves: row.size, summary: leaf.summary() })
     }
   }
 
-  Panel { cloth, rows, ppm }
+  Panel { cloth, rows, picture: panel }
 }
 
 fn date_rows(layout: Layout, stops: [Day]) -> List<DatedRow> {
@@ -98,11 +100,10 @@ fn cut_cloth(measures: Measures) -> Cloth {
   }
 }
 
-fn bare_cloth(cloth: Cloth, palette: Palette) -> List<u8> {
-  picture.encode(cloth.width(), cloth.height(), (y, edit line) => {
+fn bare_cloth(cloth: Cloth, palette: Palette) -> Ppm {
+  Ppm(cloth.width(), cloth.height(), (y, edit line) => {
     for x in 0..cloth.width() {
-      color = zone_color(cloth.zone(x, y), palette)
-      line[3 * x..3 * x + 3].copy_from([color.red(), color.green(), color.blue()])
+      ppm.set_pixel(edit line, x, zone_color(cloth.zone(x, y), palette))
     }
   })
 }
@@ -115,16 +116,12 @@ fn zone_color(zone: Zone, palette: Palette) -> colors.Color {
   }
 }
 
-// Copies the leaf's own pixels from the PPM `single` to a place in the PPM `panel`.
-fn lay_leaf(edit panel: [u8], single: [u8], layout: Layout, corner: Corner) {
-  (cloth, shape) = (layout.cloth, layout.shape)
-  source = single.last_items(3 * shape.width * shape.height())
-  edit target = panel[panel.size - 3 * cloth.width() * cloth.height()..]
+// Copies the leaf's own pixels from its single picture to a place on the panel.
+fn lay_leaf(edit panel: Ppm, single: Ppm, shape: Silhouette, corner: Corner) {
   for y, line in shape.lines {
     for run in line {
-      pixels = source[3 * (y * shape.width + run.from)..3 * (y * shape.width + run.to)]
-      start = 3 * ((corner.top + y) * cloth.width() + corner.left + run.from)
-      target[start..start + pixels.size].copy_from(pixels)
+      strip = single.strip(run.from, y, run.to - run.from)
+      panel.paste(corner.left + run.from, corner.top + y, strip)
     }
   }
 }

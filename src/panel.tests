@@ -1,6 +1,6 @@
 import ./calendar { day_of }
 import ./measures { Ripple }
-import ./shapes { Nibble, Shape }
+import ./shapes { Nibble, Shape, colors_of }
 import ./tissue { Stage }
 
 // At 2 pixels to the millimeter, but for rounding.
@@ -15,12 +15,6 @@ fn design_of(shape: Shape, nibbles: [Nibble] = [], palette: Palette = Palette {}
 
 const bitten = [Nibble { day: 0, x: 0, y: 0, size: 200 }, Nibble { day: 150, x: 3, y: 4, size: 90 }]
 
-fn colors_of(file: [u8], width: Int, height: Int) -> List<colors.Color> {
-  header = "P6\n{width} {height}\n255\n"
-  expect file.starts_with(header) and file.size == header.size + 3 * width * height
-  file[header.size..].chunks(3).map(bytes => colors.rgb(bytes[0], bytes[1], bytes[2]))
-}
-
 // Paints the night's bare cloth, and then each leaf from the single picture of its day.
 fn painted(spring: Leaf, layout: Layout, days: [List<Day>]) -> List<colors.Color> {
   (cloth, grid, lines) = (layout.cloth, spring.grid, Linework(spring))
@@ -31,7 +25,7 @@ fn painted(spring: Leaf, layout: Layout, days: [List<Day>]) -> List<colors.Color
 
   for number, row in layout.rows {
     for place in 0..row.count {
-      single = picture.ppm(on_day(spring, days[number][place]), lines, night)
+      single = picture.paint(on_day(spring, days[number][place]), lines, night)
       for cell, color in colors_of(single, grid.width, grid.height) {
         (x, y) = (cell % grid.width, cell / grid.width)
         if not layout.shape.lines[y].any(run => run.from <= x < run.to) { continue }
@@ -69,7 +63,7 @@ test "each leaf is its date's single picture, and every other pixel is bare clot
   }
 
   days = drawn.rows.map(row => List.filled(row.leaves, row.day))
-  expect colors_of(drawn.ppm, 237, 257) == painted(spring, layout, days)
+  expect colors_of(drawn.picture, 237, 257) == painted(spring, layout, days)
 }
 
 // Whether any pixel that's dead in the upper leaf is at an earlier stage in the lower.
@@ -87,8 +81,8 @@ fn days_of_bites_that_show(spring: Leaf) -> List<Day> {
   spring.bites.map(bite => bite.day).filter(day => {
     spared = Leaf(spring.outline, spring.veins, spring.bites.filter(bite => bite.day != day), 66)
     [night, Palette {}].any(palette => {
-      picture.ppm(on_day(spring, day), lines, palette)
-        != picture.ppm(on_day(spared, day), lines, palette)
+      picture.paint(on_day(spring, day), lines, palette)
+        != picture.paint(on_day(spared, day), lines, palette)
     })
   })
 }
@@ -137,7 +131,7 @@ fn check_ripple(nibbles: [Nibble], stops: [Day], step: Ripple) {
     summary: on_day(spring, middles[number]).summary(),
   })
 
-  expect colors_of(drawn.ppm, drawn.cloth.width(), drawn.cloth.height())
+  expect colors_of(drawn.picture, drawn.cloth.width(), drawn.cloth.height())
     == painted(spring, layout, days)
 }
 

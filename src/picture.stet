@@ -1,4 +1,5 @@
 // Draws a leaf as a PPM.
+import colors
 import shading { Rgb, noise }
 import ./bites { Bite, Disc }
 import ./distances { Distances, Source }
@@ -6,6 +7,7 @@ import ./geometry { Point, Segment, distance, encloses, point }
 import ./grid { Cell, Grid }
 import ./leaf { Leaf }
 import ./pigments { Palette, ink }
+import ./ppm { Ppm }
 import ./silhouette { Silhouette }
 import ./tissue { Tissue }
 import ./veins { stalk_foot }
@@ -180,8 +182,8 @@ fn to_byte(level: F64) -> u8 { u8((level * 255 + 0.5).to_int_clamped(0, 255)) }
 
 fn from_byte(level: u8) -> F32 { F32(level) / 255 }
 
-pub fn ppm(leaf: Leaf, lines: Linework, palette: Palette) -> List<u8> {
-  ppm_with_marks(leaf, lines, palette, leaf.past_bites())
+pub fn paint(leaf: Leaf, lines: Linework, palette: Palette) -> Ppm {
+  paint_with_bites(leaf, lines, palette, leaf.past_bites())
 }
 
 // Whether a bite of today's leaves any mark. The default colors are tried too, since the designer's
@@ -190,11 +192,11 @@ pub fn shows_new_bite(leaf: Leaf, lines: Linework, palette: Palette) -> Bool {
   if not leaf.bites.any(bite => bite.day == leaf.day) { return false }
   earlier = leaf.bites.filter(bite => bite.day < leaf.day)
   [palette, Palette {}].any(inks => {
-    ppm(leaf, lines, inks) != ppm_with_marks(leaf, lines, inks, earlier)
+    paint(leaf, lines, inks) != paint_with_bites(leaf, lines, inks, earlier)
   })
 }
 
-fn ppm_with_marks(leaf: Leaf, lines: Linework, palette: Palette, bites: [Bite]) -> List<u8> {
+fn paint_with_bites(leaf: Leaf, lines: Linework, palette: Palette, bites: [Bite]) -> Ppm {
   grid = leaf.grid
   painter = Painter {
     leaf,
@@ -204,19 +206,7 @@ fn ppm_with_marks(leaf: Leaf, lines: Linework, palette: Palette, bites: [Bite]) 
     stalk_color: palette.vein_color(leaf.freshest_tissue()),
   }
 
-  encode(grid.width, grid.height, (y, edit row) => painter.paint_row(y * grid.width, edit row))
-}
-
-// Makes a PPM file. `paint` is given each y, and fills in three bytes for each pixel there.
-pub fn encode(width: Int, height: Int, paint: pure fn(Int, edit [u8])) -> List<u8> {
-  header = "P6\n{width} {height}\n255\n"
-  var file = copy header.bytes
-  file.grow_by(3 * width * height, 0)
-  file[header.size..].parallel_chunks(
-    3 * width,
-    (start, edit row) => paint(start / (3 * width), edit row),
-  )
-  file
+  Ppm(grid.width, grid.height, (y, edit row) => painter.paint_row(y * grid.width, edit row))
 }
 
 type Painter {
@@ -237,7 +227,7 @@ fn Painter.paint_row(self, first: Cell, edit row: [u8]) {
     }
 
     color = @color(first + x, tissue)
-    for channel, level in [color.r, color.g, color.b] { row[3 * x + channel] = to_byte(level) }
+    ppm.set_pixel(edit row, x, colors.rgb(to_byte(color.r), to_byte(color.g), to_byte(color.b)))
   }
 }
 

@@ -4,21 +4,18 @@ import ./calendar { Day, day_of }
 import ./geometry { Bounds, distance }
 import ./growth
 import ./outline { Outline }
-import ./shapes { Nibble, Notch, Shape, one_rib_leaf, scribble, way_to_stalk }
+import ./shapes { Nibble, Notch, Shape, colors_of, one_rib_leaf, scribble, way_to_stalk }
 import ./svg_path
 
-fn colors_of(leaf: Leaf, lines: Linework, palette: Palette) -> List<colors.Color> {
-  header = "P6\n{leaf.grid.width} {leaf.grid.height}\n255\n"
-  file = ppm(leaf, lines, palette)
-  expect file.starts_with(header) and file.size == header.size + 3 * leaf.grid.size()
-  file[header.size..].chunks(3).map(bytes => colors.rgb(bytes[0], bytes[1], bytes[2]))
+fn painted(leaf: Leaf, lines: Linework, palette: Palette) -> List<colors.Color> {
+  colors_of(paint(leaf, lines, palette), leaf.grid.width, leaf.grid.height)
 }
 
 test "in summer the blade is green inside its rim" {
   var leaf = Shape.star.leaf()
   lines = Linework(leaf)
   leaf.advance_to(day_of(7, 1))
-  picture = colors_of(leaf, lines, Palette {})
+  picture = painted(leaf, lines, Palette {})
   expect picture[0] == Palette {}.background
   for pixel in leaf.pixels.filter(pixel => lines.rim[pixel.cell] == 0) {
     color = picture[pixel.cell]
@@ -31,7 +28,7 @@ test "in winter there's only the lace, on the lines that were drawn in spring" {
   lines = Linework(leaf)
   leaf.advance_to(day_of(12, 21))
   palette = Palette { lace: colors.rgb(255, 0, 0), background: colors.rgb(0, 0, 0) }
-  for cell, color in colors_of(leaf, lines, palette) {
+  for cell, color in painted(leaf, lines, palette) {
     expect color.green() == 0 and color.blue() == 0
     if lines.rim[cell] == 0 { expect color.red() == lines.veins[cell] }
   }
@@ -104,7 +101,7 @@ test "a bite leaves a hole from its day on, even in the lace" {
   var leaf = Shape.oval.leaf(bites: [Bite(day_of(6, 1), center, 0.05)])
   lines = Linework(leaf)
   leaf.advance_to(each(day_of(5, 31), day_of(6, 1), day_of(12, 21)))
-  color = colors_of(leaf, lines, Palette {})[leaf.grid.cell_at(center)]
+  color = painted(leaf, lines, Palette {})[leaf.grid.cell_at(center)]
   expect (color == Palette {}.background) == (leaf.day >= day_of(6, 1))
 }
 
@@ -112,7 +109,7 @@ fn picture_in_june(bites: List<Bite>) -> List<u8> {
   var leaf = one_rib_leaf(400, bites)
   lines = Linework(leaf)
   leaf.advance_to(day_of(6, 1))
-  ppm(leaf, lines, Palette {})
+  paint(leaf, lines, Palette {}).file
 }
 
 test "a bite that just misses the blade leaves no stain on it" {
@@ -170,7 +167,7 @@ test "a hole's dark edge stays in the winter lace, even if it touches no vein" {
   var leaf = one_rib_leaf(200, [bite])
   lines = Linework(leaf)
   leaf.advance_to(day_of(1, 10))
-  picture = colors_of(leaf, lines, Palette {})
+  picture = painted(leaf, lines, Palette {})
   middle = leaf.grid.cell_at(bite.discs[0].center)
   expect picture[middle] == Palette {}.background
   for step in [1, -1, leaf.grid.width, -leaf.grid.width] {
@@ -197,7 +194,7 @@ test "veins brown with their tissue, so a dead lobe has no living ones" {
   var leaf = Shape.oval.leaf(200, [Bite(day_of(6, 1), center, 0.03)])
   lines = Linework(leaf)
   leaf.advance_to(day_of(7, 15))
-  picture = colors_of(leaf, lines, vein_inks)
+  picture = painted(leaf, lines, vein_inks)
   on_veins = leaf.pixels.filter(pixel => {
     lines.veins[pixel.cell] > 0
       and lines.rim[pixel.cell] == 0
@@ -218,7 +215,7 @@ test "a severed vein browns where it's wider than the blade, as on a leaflet's o
   var leaf = Shape.dumbbell.leaf(900, [Bite(day_of(6, 1), bitten, 0.02)])
   lines = Linework(leaf)
   leaf.advance_to(day_of(7, 15))
-  for cell, color in colors_of(leaf, lines, vein_inks) {
+  for cell, color in painted(leaf, lines, vein_inks) {
     if leaf.grid.center(cell).x > bitten.x { expect color.blue() == 0 }
   }
 }
@@ -235,7 +232,7 @@ test "wherever a vein is drawn, it's alive or dead with tissue that's beside it"
   leaf.advance_to(day)
   stalk_line = Segment { from: leaf.outline.foot, to: leaf.outline.base }
   stages = Map.of(leaf.pixels, pixel => (pixel.cell, pixel.tissue.stage()))
-  for cell, color in colors_of(leaf, lines, vein_inks) {
+  for cell, color in painted(leaf, lines, vein_inks) {
     place = grid.center(cell)
     if lines.veins[cell] == 0 or stalk_line.distance_to(place) < reach { continue }
     nearby =
@@ -255,7 +252,7 @@ fn stalk_color_on(take leaf: Leaf, day: Day) -> colors.Color {
   lines = Linework(leaf)
   leaf.advance_to(day)
   base = leaf.veins.nodes.find_where(node => node.at == leaf.outline.base) else panic("no stalk")
-  colors_of(leaf, lines, vein_inks)[leaf.grid.cell_at(leaf.veins.nodes[base / 2].at)]
+  painted(leaf, lines, vein_inks)[leaf.grid.cell_at(leaf.veins.nodes[base / 2].at)]
 }
 
 test "the stalk is green until the ribs turn, and is lace once they've died" {
@@ -269,7 +266,7 @@ test "a stalk that lies over a lobe keeps its own color and rim, as the lobe bro
   var leaf = Shape.lily_pad.leaf(900)
   (grid, lines, radius) = (leaf.grid, Linework(leaf), radii_by_counting(leaf)[stalk_foot])
   leaf.advance_to(each(day_of(7, 15), day_of(11, 10)))
-  picture = colors_of(leaf, lines, vein_inks)
+  picture = painted(leaf, lines, vein_inks)
   own_color = to_color(vein_inks.vein_color(leaf.freshest_tissue()))
   pieces = List.filled_by(leaf.veins.base + 1, id => leaf.veins.piece(id))
   var covered = 0
@@ -311,7 +308,7 @@ test "between the veins, each pixel shows its own tissue on that day" {
   var leaf = Shape.oval.leaf(150, [Bite(day_of(4, 20), center, 0.03)])
   (lines, palette) = (Linework(leaf), Palette {})
   leaf.advance_to(each(day_of(4, 28), day_of(7, 15), day_of(10, 5), day_of(11, 10)))
-  picture = colors_of(leaf, lines, palette)
+  picture = painted(leaf, lines, palette)
   bare = leaf.pixels.filter(pixel => {
     [lines.veins[pixel.cell], lines.shadows[pixel.cell], lines.rim[pixel.cell]] == [0, 0, 0]
       and distance(leaf.grid.center(pixel.cell), center) > 0.05
@@ -328,7 +325,7 @@ test "in winter nothing is left between the veins, not even their shadows" {
   var leaf = Shape.star.leaf(200)
   lines = Linework(leaf)
   leaf.advance_to(day_of(12, 21))
-  for cell, color in colors_of(leaf, lines, Palette {}) {
+  for cell, color in painted(leaf, lines, Palette {}) {
     if lines.veins[cell] == 0 and lines.rim[cell] == 0 { expect color == Palette {}.background }
   }
 }
@@ -338,7 +335,7 @@ test "the hole that's painted is the one that was eaten" {
   var leaf = Shape.oval.leaf(200, [bite])
   lines = Linework(leaf)
   leaf.advance_to(0)
-  picture = colors_of(leaf, lines, Palette {})
+  picture = painted(leaf, lines, Palette {})
   for pixel in leaf.pixels.filter(pixel => lines.rim[pixel.cell] == 0) {
     place = leaf.grid.center(pixel.cell)
     is_deep = bite.discs.any(disc => distance(disc.center, place) < disc.radius - 0.5 / 200)
@@ -358,7 +355,7 @@ fn expect_vein_between_rims(picture: [colors.Color], leaf: Leaf, place: Point) {
 
 test "a rim of lace runs around the blade and the stalk, and the fine veins stop at it" {
   leaf = Shape.oval.leaf(600)
-  picture = colors_of(leaf, Linework(leaf), vein_inks)
+  picture = painted(leaf, Linework(leaf), vein_inks)
   for side in leaf.outline.edge {
     if distance(side.from, leaf.outline.base) < 0.03 { continue }
 
@@ -377,7 +374,7 @@ test "a vein that's wider than a hair-thin neck runs up it, with a rim on both s
   leaf.advance_to(day_of(7, 15))
   expect leaf.pixels.size == 1_084_021 and leaf.loads()[stalk_foot] == 1_084_021
 
-  picture = colors_of(leaf, lines, vein_inks)
+  picture = painted(leaf, lines, vein_inks)
   for y in 11..30 {
     expect_vein_between_rims(picture, leaf, outline.place_on_page(point(50, F64(y))))
   }
@@ -397,7 +394,7 @@ const rim_inks = Palette {
 fn breaks_in_rim(leaf: Leaf) -> Int {
   stalk_line = Segment { from: leaf.outline.foot, to: leaf.outline.base }
   var sides = List<Int>()
-  for cell, color in colors_of(leaf, Linework(leaf), rim_inks) {
+  for cell, color in painted(leaf, Linework(leaf), rim_inks) {
     // In pixels. The stalk's rim can be less than one, and a line's ink may be split between two.
     is_by_stalk = stalk_line.distance_to(leaf.grid.center(cell)) < 0.02 + 1 / leaf.grid.scale
     width = if is_by_stalk { min(0.0016 * leaf.grid.scale, 1) } else { 1 }
@@ -448,9 +445,9 @@ test "the silhouette is what the unbitten leaf tints, and bites tint nothing els
   palette = Palette { vein: white, lace: white, background: black }
   var leaf = shape.leaf(bites: nibbles.map(nibble => nibble.bite()))
   lines = Linework(leaf)
-  (own, unbitten) = (lines.silhouette(leaf), colors_of(leaf, lines, palette))
+  (own, unbitten) = (lines.silhouette(leaf), painted(leaf, lines, palette))
   leaf.advance_to(day)
-  for cell, color in colors_of(leaf, lines, palette) {
+  for cell, color in painted(leaf, lines, palette) {
     is_own = own.lines[cell / own.width].any(run => run.from <= cell % own.width < run.to)
     expect is_own == (unbitten[cell] != black)
     expect is_own or color == black

@@ -5,6 +5,7 @@ import ./bites { Bite, Disc }
 import ./distances { Distances, Source }
 import ./geometry { Point, Segment, distance, encloses, point }
 import ./grid { Cell, Grid }
+import ./layers { Layer, Stroke, blank_layer, from_byte, to_byte }
 import ./leaf { Leaf }
 import ./pigments { Palette, ink }
 import ./ppm { Ppm }
@@ -19,13 +20,12 @@ const stain_width = 0.009
 // In pixels, rounded up. No part of a cell is farther than this from its center.
 const half_diagonal = 0.71
 
-// The lines that stay the same all year. Each list has how much of each cell is covered, out
-// of 255.
+// The lines that stay the same all year.
 pub type Linework {
-  veins: List<u8>,
-  shadows: List<u8>,
-  rim: List<u8>,
-  shaft: List<u8>,  // the stalk and its rim, short of where the ribs join it
+  veins: Layer,
+  shadows: Layer,
+  rim: Layer,
+  shaft: Layer,  // the stalk and its rim, short of where the ribs join it
   overhangs: Map<Cell, Int> = Map<Cell, Int>(),  // see `find_overhangs`
 }
 
@@ -34,15 +34,18 @@ pub fn Linework.new(leaf: Leaf) -> Linework {
   proved require leaf.pixels.all(pixel => pixel.tissue.is_fed())
 
   grid = leaf.grid
-  blank = List.filled(grid.size(), u8(0))
+  blank = blank_layer(grid)
   var lines = Linework { veins: blank, shadows: blank, rim: blank, shaft: blank }
 
-  for side in leaf.outline.edge { stroke(edit lines.rim, grid, side, edging_radius(grid)) }
+  for side in leaf.outline.edge {
+    Stroke { line: side, radius: edging_radius(grid) }.draw(edit lines.rim, grid)
+  }
 
   radii = leaf.loads().map(load => vein_radius(F64(load) / (grid.scale * grid.scale)))
   for id, radius in radii {
-    stroke(edit lines.veins, grid, leaf.veins.piece(id), radius)
-    stroke(edit lines.shadows, grid, leaf.veins.piece(id), 1.6 * radius, blur: 4 * radius)
+    line = leaf.veins.piece(id)
+    Stroke { line, radius }.draw(edit lines.veins, grid)
+    Stroke { line, radius: 1.6 * radius, blur: 4 * radius }.draw(edit lines.shadows, grid)
   }
 
   lines.enclose_veins(leaf, radii)
@@ -59,16 +62,16 @@ fn Linework.enclose_veins(edit self, leaf: Leaf, radii: [F64]) {
     @veins[cell] = if blade[cell] { min(@veins[cell], 255 - cover) } else { 0 }
   }
 
-  var detours = List.filled(grid.size(), u8(0))
+  var detours = blank_layer(grid)
   for id in leaf.veins.base + 1..radii.size {
-    (piece, radius) = (leaf.veins.piece(id), radii[id])
-    sticks_out = cells_near(grid, piece, radius).any(cell => {
-      not blade[cell] and cover_at(grid, cell, piece, radius) > @rim[cell]
-    })
+    vein = Stroke { line: leaf.veins.piece(id), radius: radii[id] }
+    sticks_out = vein.nearby_cells(grid)
+      .any(cell => { not blade[cell] and vein.cover_at(grid, cell) > @rim[cell] })
 
-    if sticks_out or radius > 0.4 * radii[stalk_foot] {
-      stroke(edit @veins, grid, piece, radius)
-      stroke(edit detours, grid, piece, radius + max(2 * rim_radius, 1 / grid.scale))
+    if sticks_out or vein.radius > 0.4 * radii[stalk_foot] {
+      vein.draw(edit @veins, grid)
+      with_rim = Stroke { ..vein, radius: vein.radius + max(2 * rim_radius, 1 / grid.scale) }
+      with_rim.draw(edit detours, grid)
     }
   }
 
@@ -78,14 +81,14 @@ fn Linework.enclose_veins(edit self, leaf: Leaf, radii: [F64]) {
 }
 
 // Draws the stalk and its rim on top of any lobe that's in its way, and returns what they cover.
-fn Linework.lay_stalk(edit self, leaf: Leaf, radius: F64) -> List<u8> {
+fn Linework.lay_stalk(edit self, leaf: Leaf, radius: F64) -> Layer {
   (grid, with_rim) = (leaf.grid, radius + 2 * rim_radius)
   pieces = List.filled_by(leaf.veins.base + 1, id => leaf.veins.piece(id))
-  var covers = List.filled(grid.size(), u8(0))
+  var covers = blank_layer(grid)
   for piece in pieces {
-    stroke(edit covers, grid, piece, with_rim)
+    Stroke { line: piece, radius: with_rim }.draw(edit covers, grid)
     if distance(piece.to, leaf.outline.base) > 2 * with_rim {
-      stroke(edit @shaft, grid, piece, with_rim)
+      Stroke { line: piece, radius: with_rim }.draw(edit @shaft, grid)
     }
   }
 
@@ -94,7 +97,7 @@ fn Linework.lay_stalk(edit self, leaf: Leaf, radius: F64) -> List<u8> {
     @veins[cell] = min(@veins[cell], 255 - @shaft[cell])
   }
 
-  for piece in pieces { stroke(edit @veins, grid, piece, radius) }
+  for piece in pieces { Stroke { line: piece, radius }.draw(edit @veins, grid) }
   covers
 }
 
@@ -130,18 +133,24 @@ pub fn Linework.silhouette(self, leaf: Leaf) -> Silhouette {
 fn edging_radius(grid: Grid) -> F64 { max(rim_radius, 0.9 / grid.scale) }
 
 // The marks of some bites: each hole, the dark line around it, and a soft stain beyond that.
-type Wounds { holes: List<u8>, scars: List<u8>, stains: List<u8> }
+type Wounds { holes: Layer, scars: Layer, stains: Layer }
 
 fn Wounds.new(leaf: Leaf, lines: Linework, bites: [Bite]) -> Wounds {
   grid = leaf.grid
-  blank = List.filled(grid.size(), u8(0))
+  blank = blank_layer(grid)
   var wounds = Wounds { holes: blank, scars: blank, stains: blank }
   hits = bites.filter(bite => bite.discs.any(disc => reaches(disc, leaf, lines)))
   for disc in hits.flat_map(bite => bite.discs) {
     dot = Segment { from: disc.center, to: disc.center }
-    stroke(edit wounds.holes, grid, dot, disc.radius)
-    stroke(edit wounds.scars, grid, dot, disc.radius + 2 * edging_radius(grid))
-    stroke(edit wounds.stains, grid, dot, disc.radius + stain_width / 2, blur: stain_width)
+    Stroke { line: dot, radius: disc.radius }.draw(edit wounds.holes, grid)
+    Stroke { line: dot, radius: disc.radius + 2 * edging_radius(grid) }.draw(
+      edit wounds.scars,
+      grid,
+    )
+    Stroke { line: dot, radius: disc.radius + stain_width / 2, blur: stain_width }.draw(
+      edit wounds.stains,
+      grid,
+    )
   }
 
   wounds
@@ -158,29 +167,6 @@ fn reaches(disc: Disc, leaf: Leaf, lines: Linework) -> Bool {
 
 // The radius of a vein that feeds this area, both in the page's units.
 fn vein_radius(area: F64) -> F64 { 0.00022 + 0.0095 * area.pow(0.4) }
-
-// Draws a line with round ends, whose edge fades over `blur`, or else over one pixel.
-fn stroke(edit layer: [u8], grid: Grid, line: Segment, radius: F64, blur: F64 = 0) {
-  for cell in cells_near(grid, line, radius, blur) {
-    layer[cell] = max(layer[cell], cover_at(grid, cell, line, radius, blur))
-  }
-}
-
-fn cells_near(grid: Grid, line: Segment, radius: F64, blur: F64 = 0) -> List<Cell> {
-  grid.cells_within(line.bounds().padded(radius + max(blur, 1 / grid.scale)))
-}
-
-fn cover_at(grid: Grid, cell: Cell, line: Segment, radius: F64, blur: F64 = 0) -> u8 {
-  fade = max(blur, 1 / grid.scale)
-
-  // A line that's thinner than its fade is fainter instead.
-  strength = min(2 * radius / fade, 1)
-  to_byte(min(0.5 + (radius - line.distance_to(grid.center(cell))) / fade, strength))
-}
-
-fn to_byte(level: F64) -> u8 { u8((level * 255 + 0.5).to_int_clamped(0, 255)) }
-
-fn from_byte(level: u8) -> F32 { F32(level) / 255 }
 
 pub fn paint(leaf: Leaf, lines: Linework, palette: Palette) -> Ppm {
   paint_with_bites(leaf, lines, palette, leaf.past_bites())

@@ -7,8 +7,9 @@ import ./design { BadDesign, Design }
 import ./grid { Resolution }
 import ./growth
 import ./leaf { Leaf }
+import ./linework { Linework }
 import ./panel
-import ./picture { Linework }
+import ./picture
 
 // Grows a leaf's veins, and saves a picture of the leaf at each date, from spring to skeleton.
 data Options {

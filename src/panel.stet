@@ -7,8 +7,9 @@ import ./grid { Grid, Resolution }
 import ./growth
 import ./layout { Layout, nest }
 import ./leaf { Leaf }
+import ./linework { Linework }
 import ./measures { Measures }
-import ./picture { Linework }
+import ./picture
 import ./pigments { Palette }
 import ./ppm { Ppm }
 import ./ripple { DatedRow, leaf_days, overrun_days }

@@ -1,6 +1,7 @@
 import ./calendar { day_of }
 import ./measures { Ripple }
-import ./shapes { Nibble, Shape, colors_of }
+import ./readback { colors_of }
+import ./shapes { Nibble, Shape }
 import ./tissue { Stage }
 
 // At 2 pixels to the millimeter, but for rounding.
@@ -16,7 +17,7 @@ fn design_of(shape: Shape, nibbles: [Nibble] = [], palette: Palette = Palette {}
 const bitten = [Nibble { day: 0, x: 0, y: 0, size: 200 }, Nibble { day: 150, x: 3, y: 4, size: 90 }]
 
 // Paints the night's bare cloth, and then each leaf from the single picture of its day.
-fn painted(spring: Leaf, layout: Layout, days: [List<Day>]) -> List<colors.Color> {
+fn model_picture(spring: Leaf, layout: Layout, days: [List<Day>]) -> List<colors.Color> {
   (cloth, grid, lines) = (layout.cloth, spring.grid, Linework(spring))
   inks = [night.background, night.lace, colors.rgb(255, 255, 255)]
   var wanted = List.filled_by(cloth.width() * cloth.height(), cell => {
@@ -63,7 +64,7 @@ test "each leaf is its date's single picture, and every other pixel is bare clot
   }
 
   days = drawn.rows.map(row => List.filled(row.leaves, row.day))
-  expect colors_of(drawn.picture, 237, 257) == painted(spring, layout, days)
+  expect colors_of(drawn.picture, 237, 257) == model_picture(spring, layout, days)
 }
 
 // Whether any pixel that's dead in the upper leaf is at an earlier stage in the lower.
@@ -132,7 +133,7 @@ fn check_ripple(nibbles: [Nibble], stops: [Day], step: Ripple) {
   })
 
   expect colors_of(drawn.picture, drawn.cloth.width(), drawn.cloth.height())
-    == painted(spring, layout, days)
+    == model_picture(spring, layout, days)
 }
 
 test "a ripple is held back by a summer bite, by autumn and by the year's end, and no further" {

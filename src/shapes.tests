@@ -1,5 +1,4 @@
-// The outlines, leaves and helpers that the tests share.
-import colors
+// Outlines and leaves that the tests share.
 import ./bites { Bite }
 import ./calendar { Day }
 import ./geometry { point }
@@ -7,7 +6,6 @@ import ./grid { Resolution }
 import ./growth
 import ./leaf { Leaf }
 import ./outline { Outline }
-import ./ppm { Ppm }
 import ./silhouette { Silhouette }
 import ./svg_path
 import ./veins { Node, NodeId, Veins, stalk_foot }
@@ -73,13 +71,6 @@ pub fn way_to_stalk(veins: Veins, start: NodeId) -> List<NodeId> {
   }
 
   way
-}
-
-// Reads a picture's pixels back from its file, which must be of this size.
-pub fn colors_of(picture: Ppm, width: Int, height: Int) -> List<colors.Color> {
-  (file, header) = (picture.file, "P6\n{width} {height}\n255\n")
-  expect file.starts_with(header) and file.size == header.size + 3 * width * height
-  file[header.size..].chunks(3).map(bytes => colors.rgb(bytes[0], bytes[1], bytes[2]))
 }
 
 pub type BlotSide = Int where 1 <= it <= 7

@@ -1,54 +1,16 @@
-// Draws a leaf as a PPM.
+// Paints a leaf on one day: its tissue, then its linework, and then its wounds.
 import colors
 import shading { Rgb, noise }
-import ./bites { Bite, Disc }
-import ./geometry { Point, Segment, encloses, point }
-import ./grid { Cell, Grid }
-import ./layers { Layer, Stroke, blank_layer, from_byte, to_byte }
+import ./bites { Bite }
+import ./geometry { Point, point }
+import ./grid { Cell }
+import ./layers { from_byte, to_byte }
 import ./leaf { Leaf }
-import ./linework { Linework, edging_radius }
+import ./linework { Linework }
 import ./pigments { Palette, ink }
 import ./ppm { Ppm }
 import ./tissue { Tissue }
-
-// As a fraction of the page.
-const stain_width = 0.009
-
-// In pixels, rounded up. No part of a cell is farther than this from its center.
-const half_diagonal = 0.71
-
-// The marks of some bites: each hole, the dark line around it, and a soft stain beyond that.
-type Wounds { holes: Layer, scars: Layer, stains: Layer }
-
-fn Wounds.new(leaf: Leaf, lines: Linework, bites: [Bite]) -> Wounds {
-  grid = leaf.grid
-  blank = blank_layer(grid)
-  var wounds = Wounds { holes: blank, scars: blank, stains: blank }
-  hits = bites.filter(bite => bite.discs.any(disc => reaches(disc, leaf, lines)))
-  for disc in hits.flat_map(bite => bite.discs) {
-    dot = Segment { from: disc.center, to: disc.center }
-    Stroke { line: dot, radius: disc.radius }.draw(edit wounds.holes, grid)
-    Stroke { line: dot, radius: disc.radius + 2 * edging_radius(grid) }.draw(
-      edit wounds.scars,
-      grid,
-    )
-    Stroke { line: dot, radius: disc.radius + stain_width / 2, blur: stain_width }.draw(
-      edit wounds.stains,
-      grid,
-    )
-  }
-
-  wounds
-}
-
-// Whether a disc is on the blade, or overlaps a cell of the rim, the stalk or any other vein.
-fn reaches(disc: Disc, leaf: Leaf, lines: Linework) -> Bool {
-  if encloses(leaf.outline.edge, disc.center) { return true }
-  reach = disc.widened(half_diagonal / leaf.grid.scale)
-  leaf.grid.cells_within(reach.bounds()).any(cell => {
-    reach.covers(leaf.grid.center(cell)) and (lines.rim[cell] > 0 or lines.veins[cell] > 0)
-  })
-}
+import ./wounds { Wounds }
 
 pub fn paint(leaf: Leaf, lines: Linework, palette: Palette) -> Ppm {
   paint_with_bites(leaf, lines, palette, leaf.past_bites())

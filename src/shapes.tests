@@ -54,6 +54,12 @@ pub fn one_rib_leaf(resolution: Resolution, bites: List<Bite> = []) -> Leaf {
   Leaf(outline, veins, bites, resolution)
 }
 
+// A bite on the leaf with one rib, in its outline's units.
+pub fn one_rib_bite(day: Day, x: F64, y: F64, radius: F64) -> Bite {
+  outline = one_rib_leaf(64).outline
+  Bite(day, outline.place_on_page(point(x, y)), outline.length_on_page(radius))
+}
+
 // Generated numbers lean toward small ones, so these are scattered over the page.
 pub data Nibble { day: Day, x: u8, y: u8, size: u8 }
 

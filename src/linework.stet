@@ -7,8 +7,24 @@ import ./leaf { Leaf }
 import ./silhouette { Silhouette }
 import ./veins { stalk_foot }
 
-// As a fraction of the page. The rim is the line around the blade and the stalk.
-const rim_radius = 0.0008
+// The rim is the line around the blade and the stalk. This is a fraction of the page.
+const rim_width = 0.0016
+
+// In a small picture, the rim is widened to so many pixels.
+pub table Rim  | least_pixels: F64 {
+  // It has to hide the steps of the tissue's pixels.
+  along_edge   | 1.8
+  // It only has to part the vein from the background.
+  around_vein  | 1
+  // It's left pale. A wider one would add to the leaf's own pixels, which could change the rows of
+  // panels that have already been printed.
+  around_stalk | 0
+}
+
+pub fn Rim.width(self, grid: Grid) -> F64 { max(rim_width, @least_pixels / grid.scale) }
+
+// A rib is thick if it has more than this share of the stalk's radius.
+const thick_rib_share = 0.4
 
 pub type Linework {
   pub readonly veins: Layer,
@@ -27,7 +43,7 @@ pub fn Linework.new(leaf: Leaf) -> Linework {
   var lines = Linework { veins: blank, shadows: blank, rim: blank, shaft: blank }
 
   for side in leaf.outline.edge {
-    Stroke { line: side, radius: edging_radius(grid) }.draw(edit lines.rim, grid)
+    Stroke { line: side, radius: Rim.along_edge.width(grid) / 2 }.draw(edit lines.rim, grid)
   }
 
   radii = leaf.loads().map(load => vein_radius(F64(load) / (grid.scale * grid.scale)))
@@ -54,12 +70,13 @@ fn Linework.enclose_veins(edit self, leaf: Leaf, radii: [F64]) {
   var detours = blank_layer(grid)
   for id in leaf.veins.base + 1..radii.size {
     vein = Stroke { line: leaf.veins.piece(id), radius: radii[id] }
+    is_thick = vein.radius > thick_rib_share * radii[stalk_foot]
     sticks_out = vein.nearby_cells(grid)
-      .any(cell => { not blade[cell] and vein.cover_at(grid, cell) > @rim[cell] })
+      .any(cell => not blade[cell] and vein.cover_at(grid, cell) > @rim[cell])
 
-    if sticks_out or vein.radius > 0.4 * radii[stalk_foot] {
+    if is_thick or sticks_out {
       vein.draw(edit @veins, grid)
-      with_rim = Stroke { ..vein, radius: vein.radius + max(2 * rim_radius, 1 / grid.scale) }
+      with_rim = Stroke { ..vein, radius: vein.radius + Rim.around_vein.width(grid) }
       with_rim.draw(edit detours, grid)
     }
   }
@@ -71,7 +88,7 @@ fn Linework.enclose_veins(edit self, leaf: Leaf, radii: [F64]) {
 
 // Draws the stalk and its rim on top of any lobe that's in its way, and returns what they cover.
 fn Linework.lay_stalk(edit self, leaf: Leaf, radius: F64) -> Layer {
-  (grid, with_rim) = (leaf.grid, radius + 2 * rim_radius)
+  (grid, with_rim) = (leaf.grid, radius + Rim.around_stalk.width(leaf.grid))
   pieces = List.filled_by(leaf.veins.base + 1, id => leaf.veins.piece(id))
   var covers = blank_layer(grid)
   for piece in pieces {
@@ -117,9 +134,6 @@ pub fn Linework.silhouette(self, leaf: Leaf) -> Silhouette {
   for pixel in leaf.pixels { is_own[pixel.cell] = true }
   Silhouette(leaf.grid.width, leaf.grid.height, is_own)
 }
-
-// Even in a small picture, a line along an edge has to hide the steps of the tissue's pixels.
-pub fn edging_radius(grid: Grid) -> F64 { max(rim_radius, 0.9 / grid.scale) }
 
 // The radius of a vein that feeds this area, both in the page's units.
 fn vein_radius(area: F64) -> F64 { 0.00022 + 0.0095 * area.pow(0.4) }

@@ -3,7 +3,7 @@ import ./bites { Bite, Disc }
 import ./geometry { Segment, encloses }
 import ./layers { Layer, Stroke, blank_layer }
 import ./leaf { Leaf }
-import ./linework { Linework, edging_radius }
+import ./linework { Linework, Rim }
 
 // As a fraction of the page.
 const stain_width = 0.009
@@ -21,7 +21,7 @@ pub fn Wounds.new(leaf: Leaf, lines: Linework, bites: [Bite]) -> Wounds {
   hits = bites.filter(bite => bite.discs.any(disc => reaches(disc, leaf, lines)))
   for disc in hits.flat_map(bite => bite.discs) {
     dot(disc).draw(edit wounds.holes, grid)
-    dot(disc.widened(2 * edging_radius(grid))).draw(edit wounds.scars, grid)
+    dot(disc.widened(Rim.along_edge.width(grid))).draw(edit wounds.scars, grid)
     dot(disc.widened(stain_width / 2), blur: stain_width).draw(edit wounds.stains, grid)
   }
 

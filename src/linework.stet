@@ -26,13 +26,27 @@ pub fn Rim.width(self, grid: Grid) -> F64 { max(rim_width, @least_pixels / grid.
 // A rib is thick if it has more than this share of the stalk's radius.
 const thick_rib_share = 0.4
 
+// The stalk's shaft hides whatever it lies over. Its collar, at the blade's end, hides no veins, so
+// that the ribs can run into it. Each includes its rim.
+type StalkPart = shaft | collar
+
+// In radii of the stalk with its rim.
+const collar_length = 2.0
+
 pub type Linework {
   pub readonly veins: Layer,
   pub readonly shadows: Layer,
   pub readonly rim: Layer,
-  pub readonly shaft: Layer,  // the stalk and its rim, short of where the ribs join it
-  pub readonly overhangs: Map<Cell, Int> = Map<Cell, Int>(),  // see `find_overhangs`
+  tints: Map<Cell, Tint> = Map<Cell, Tint>(),  // all but the usual one, :own_tissue
 }
+
+// What the vein in a cell takes its color from.
+pub type Tint =
+  | own_tissue
+  | nearest_tissue(Int)  // where it overhangs the blade, by position in `Leaf.pixels`
+  | stalk
+
+pub fn Linework.tint(self, cell: Cell) -> Tint { @tints.get(cell) else :own_tissue }
 
 // Veins get their thickness from the leaf in spring, and keep it when their load falls.
 pub fn Linework.new(leaf: Leaf) -> Linework {
@@ -40,7 +54,7 @@ pub fn Linework.new(leaf: Leaf) -> Linework {
 
   grid = leaf.grid
   blank = blank_layer(grid)
-  var lines = Linework { veins: blank, shadows: blank, rim: blank, shaft: blank }
+  var lines = Linework { veins: blank, shadows: blank, rim: blank }
 
   for side in leaf.outline.edge {
     Stroke { line: side, radius: Rim.along_edge.width(grid) / 2 }.draw(edit lines.rim, grid)
@@ -53,16 +67,17 @@ pub fn Linework.new(leaf: Leaf) -> Linework {
     Stroke { line, radius: 1.6 * radius, blur: 4 * radius }.draw(edit lines.shadows, grid)
   }
 
-  lines.enclose_veins(leaf, radii)
-  stalk_cover = lines.lay_stalk(leaf, radii[stalk_foot])
-  lines.overhangs = find_overhangs(leaf, lines, stalk_cover)
+  blade = grid.blade(leaf.outline)
+  lines.enclose_veins(leaf, blade, radii)
+  stalk = lines.lay_stalk(leaf, radii[stalk_foot])
+  lines.tints = find_tints(leaf, blade, lines.veins, stalk)
   lines
 }
 
 // Veins stop at the rim. Only the thickest ribs, and any vein that would stick out beyond it, run
 // over it, and then it goes around the outside of them.
-fn Linework.enclose_veins(edit self, leaf: Leaf, radii: [F64]) {
-  (grid, blade) = (leaf.grid, leaf.grid.blade(leaf.outline))
+fn Linework.enclose_veins(edit self, leaf: Leaf, blade: [Bool], radii: [F64]) {
+  grid = leaf.grid
   for cell, cover in @rim {
     @veins[cell] = if blade[cell] { min(@veins[cell], 255 - cover) } else { 0 }
   }
@@ -86,46 +101,50 @@ fn Linework.enclose_veins(edit self, leaf: Leaf, radii: [F64]) {
   }
 }
 
-// Draws the stalk and its rim on top of any lobe that's in its way, and returns what they cover.
-fn Linework.lay_stalk(edit self, leaf: Leaf, radius: F64) -> Layer {
-  (grid, with_rim) = (leaf.grid, radius + Rim.around_stalk.width(leaf.grid))
+// Draws the stalk and its rim on top of any lobe that's in its way, and returns which part of it
+// lies on each cell.
+fn Linework.lay_stalk(edit self, leaf: Leaf, radius: F64) -> List<StalkPart?> {
+  grid = leaf.grid
   pieces = List.filled_by(leaf.veins.base + 1, id => leaf.veins.piece(id))
-  var covers = blank_layer(grid)
-  for piece in pieces {
-    Stroke { line: piece, radius: with_rim }.draw(edit covers, grid)
-    if distance(piece.to, leaf.outline.base) > 2 * with_rim {
-      Stroke { line: piece, radius: with_rim }.draw(edit @shaft, grid)
+  var parts: List<StalkPart?> = List.filled(grid.size(), none)
+  for line in pieces {
+    with_rim = Stroke { line, radius: radius + Rim.around_stalk.width(grid) }
+    is_shaft = distance(line.to, leaf.outline.base) > collar_length * with_rim.radius
+    for cell in with_rim.nearby_cells(grid) {
+      cover = with_rim.cover_at(grid, cell)
+      if cover == 0 { continue }
+      @rim[cell] = max(@rim[cell], cover)
+      if is_shaft {
+        @veins[cell] = min(@veins[cell], 255 - cover)
+        parts[cell] = :shaft
+      } else if parts[cell] is none {
+        parts[cell] = :collar
+      }
     }
   }
 
-  for cell, cover in covers {
-    @rim[cell] = max(@rim[cell], cover)
-    @veins[cell] = min(@veins[cell], 255 - @shaft[cell])
-  }
-
-  for piece in pieces { Stroke { line: piece, radius }.draw(edit @veins, grid) }
-  covers
+  for line in pieces { Stroke { line, radius }.draw(edit @veins, grid) }
+  parts
 }
 
-// For each cell where a vein other than the stalk lies off the blade, finds the position in
-// `leaf.pixels` of the nearest pixel, going along the veins.
-fn find_overhangs(leaf: Leaf, lines: Linework, stalk_cover: [u8]) -> Map<Cell, Int> {
-  is_line =
-    List.filled_by(stalk_cover.size, cell => stalk_cover[cell] == 0 and lines.veins[cell] > 0)
+// A vein that's off the blade takes the nearest tissue, going along the veins but never across the
+// stalk. What reaches none that way, as the shaft never does, is colored as the stalk.
+fn find_tints(leaf: Leaf, blade: [Bool], veins: Layer, stalk: [StalkPart?]) -> Map<Cell, Tint> {
+  is_open = List.filled_by(veins.size, cell => veins[cell] > 0 and stalk[cell] is none)
   var sources = List<Source>()
   for index, pixel in leaf.pixels {
-    if is_line[pixel.cell] { sources.push(Source { cell: pixel.cell, label: index }) }
+    if is_open[pixel.cell] { sources.push(Source { cell: pixel.cell, label: index }) }
   }
 
-  to_blade = Distances(leaf.grid, is_line, sources)
-  var overhangs = Map<Cell, Int>()
-  for cell in 0..is_line.size {
-    if to_blade.nearest(cell) is some(index) and leaf.pixels[index].cell != cell {
-      overhangs[cell] = index
-    }
+  to_blade = Distances(leaf.grid, is_open, sources)
+  var tints = Map<Cell, Tint>()
+  for cell, cover in veins {
+    has_own_tissue = blade[cell] and stalk[cell] is not some(:shaft)
+    if cover == 0 or has_own_tissue { continue }
+    tints[cell] = to_blade.nearest(cell).map(index => Tint.nearest_tissue(index)) else :stalk
   }
 
-  overhangs
+  tints
 }
 
 // The leaf's own pixels are those that its unbitten blade, rim, veins or stalk tint at all.

@@ -65,19 +65,22 @@ fn Painter.paint_row(self, first: Cell, edit row: [u8]) {
 fn Painter.color(self, cell: Cell, tissue: Tissue?) -> Rgb {
   (background, lace) = (ink(@palette.background), ink(@palette.lace))
   ground = tissue.map(here => @blade_color(cell, here)) else background
-  beside = if @lines.shaft[cell] > 0 { none } else { tissue else @overhung(cell) }
-  vein = beside.map(here => @palette.vein_color(here)) else @stalk_color
-  ground
-    .mix(lace, from_byte(@lines.rim[cell]))
-    .mix(vein.mix(lace, from_byte(@wounds.stains[cell])), from_byte(@lines.veins[cell]))
-    .mix(lace, if tissue is none { 0 } else { from_byte(@wounds.scars[cell]) })
-    .mix(background, from_byte(@wounds.holes[cell]))
+  var color = ground.mix(lace, from_byte(@lines.rim[cell]))
+  if @lines.veins[cell] > 0 {
+    vein = @vein_color(cell, tissue).mix(lace, from_byte(@wounds.stains[cell]))
+    color = color.mix(vein, from_byte(@lines.veins[cell]))
+  }
+
+  if tissue is not none { color = color.mix(lace, from_byte(@wounds.scars[cell])) }
+  color.mix(background, from_byte(@wounds.holes[cell]))
 }
 
-// The tissue that's nearest to a vein in this cell off the blade. It's none for the stalk.
-fn Painter.overhung(self, cell: Cell) -> Tissue? {
-  if @lines.veins[cell] == 0 { return none }
-  @leaf.pixels[try @lines.overhangs.get(cell)].tissue
+fn Painter.vein_color(self, cell: Cell, tissue: Tissue?) -> Rgb {
+  match @lines.tint(cell) {
+    :own_tissue => @palette.vein_color(tissue else panic("only the blade has this tint"))
+    :nearest_tissue(index) => @palette.vein_color(@leaf.pixels[index].tissue)
+    :stalk => @stalk_color
+  }
 }
 
 fn Painter.blade_color(self, cell: Cell, tissue: Tissue) -> Rgb {

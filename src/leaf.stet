@@ -358,25 +358,6 @@ pub fn Leaf.count(self, stage: Stage) -> Int {
   @pixels.count(pixel => pixel.tissue.stage() == stage)
 }
 
-// Returns those of these days on which any tissue dies, falls or is eaten, or on which a bite takes
-// something else, as `shows_new_bite` says. They must be in order, and after today.
-pub fn Leaf.losses_among(self, days: [Day], shows_new_bite: fn(Leaf) -> Bool) -> List<Day> {
-  if days.is_empty() { return [] }  // A large leaf is costly to copy.
-
-  var later = copy self, losses = List<Day>()
-  for day in days {
-    later.advance_to(day - 1)
-    before = later.toll()
-    later.advance_to(day)
-    if later.toll() != before or shows_new_bite(later) { losses.push(day) }
-  }
-
-  losses
-}
-
-// No pixel goes back a stage, so any loss of tissue changes one of these counts.
-fn Leaf.toll(self) -> (Int, Int) { (@count(:brown), @count(:gone)) }
-
 pub fn Leaf.summary(self) -> Text {
   stages = Stage.all.map(stage => "{@count(stage)} {stage.name}").join(", ")
   "the stalk feeds {@loads()[stalk_foot]} of {@pixels.size} pixels ({stages})"

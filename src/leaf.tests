@@ -245,33 +245,3 @@ test "bites never make any tissue last longer" (shape: Shape, nibbles: [Nibble; 
     expect bitten.pixels[index].tissue.wear() >= pixel.tissue.wear()
   }
 }
-
-test "an unbitten leaf loses tissue from October 19 to December 21" {
-  leaf = Shape.oval.leaf()
-  days = [day_of(10, 18), day_of(10, 19), day_of(11, 25), day_of(12, 21), day_of(12, 22)]
-  expect leaf.losses_among(days, _ => false) == days[1..4]
-  expect leaf.losses_among([], _ => false).is_empty()
-}
-
-test "a day has a loss exactly when some pixel has died or fallen since the day before" (
-  shape: Shape,
-  nibbles: [Nibble; 3],
-) {
-  spring = shape.leaf(64, nibbles.map(nibble => nibble.bite()))
-  var leaf = copy spring, losses = List<Day>()
-  leaf.advance_to(0)  // This takes any bites of March 1.
-  year: List<Day> = List.filled_by(365, i => i + 1)
-  for day in year {
-    before = leaf.pixels.map(pixel => pixel.tissue.stage())
-    leaf.advance_to(day)
-    for i, pixel in leaf.pixels {
-      if pixel.tissue.stage() is :brown | :gone and pixel.tissue.stage() != before[i] {
-        losses.push_unique(day)
-      }
-    }
-  }
-
-  expect spring.losses_among(year, _ => false) == losses
-  expect spring.losses_among(year.filter(day => day % 3 == 0), _ => false)
-    == losses.filter(day => day % 3 == 0)
-}

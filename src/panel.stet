@@ -8,11 +8,12 @@ import ./growth
 import ./layout { Layout, nest }
 import ./leaf { Leaf }
 import ./linework { Linework }
+import ./losses
 import ./measures { Measures }
 import ./picture
 import ./pigments { Palette }
 import ./ppm { Ppm }
-import ./ripple { DatedRow, leaf_days, overrun_days }
+import ./ripple { DatedRow, leaf_days }
 import ./silhouette { Silhouette }
 
 // `day` and `summary` are the middle leaf's.
@@ -32,11 +33,8 @@ pub fn draw(chosen: Design, measures: Measures, stops: [Day]) -> Panel {
   lines = Linework(leaf)
   layout = nest(cloth, lines.silhouette(leaf), measures.pixels(measures.gap)) else fail too_few_rows
   dated = date_rows(layout, stops)
-  losses = leaf.losses_among(overrun_days(dated, measures.ripple), later => {
-    picture.shows_new_bite(later, lines, chosen.palette)
-  })
-
-  days = leaf_days(dated, measures.ripple, losses)
+  lost = losses.holding_back(dated, measures.ripple, leaf, lines, chosen.palette)
+  days = leaf_days(dated, measures.ripple, lost)
 
   // The leaf can't go back in time, so each day is painted once, for all of its places.
   var panel = bare_cloth(cloth, chosen.palette), rows = List<DrawnRow>()

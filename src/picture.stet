@@ -16,17 +16,8 @@ pub fn paint(leaf: Leaf, lines: Linework, palette: Palette) -> Ppm {
   paint_with_bites(leaf, lines, palette, leaf.past_bites())
 }
 
-// Whether a bite of today's leaves any mark. The default colors are tried too, since the designer's
-// may hide what was eaten.
-pub fn shows_new_bite(leaf: Leaf, lines: Linework, palette: Palette) -> Bool {
-  if not leaf.bites.any(bite => bite.day == leaf.day) { return false }
-  earlier = leaf.bites.filter(bite => bite.day < leaf.day)
-  [palette, Palette {}].any(inks => {
-    paint(leaf, lines, inks) != paint_with_bites(leaf, lines, inks, earlier)
-  })
-}
-
-fn paint_with_bites(leaf: Leaf, lines: Linework, palette: Palette, bites: [Bite]) -> Ppm {
+// Shows the wounds of just these bites, whichever the leaf has taken.
+pub fn paint_with_bites(leaf: Leaf, lines: Linework, palette: Palette, bites: [Bite]) -> Ppm {
   grid = leaf.grid
   painter = Painter {
     leaf,

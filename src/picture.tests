@@ -1,7 +1,7 @@
 import ./calendar { Day, day_of }
 import ./geometry { Bounds, Segment, distance }
 import ./readback { painted, to_color, vein_inks }
-import ./shapes { Nibble, Shape, one_rib_bite, one_rib_leaf }
+import ./shapes { Nibble, Shape }
 import ./veins { stalk_foot }
 
 test "in summer the blade is green inside its rim" {
@@ -24,29 +24,6 @@ test "in winter there's only the lace, on the lines that were drawn in spring" {
   for cell, color in painted(leaf, lines, palette) {
     expect color.green() == 0 and color.blue() == 0
     if lines.rim[cell] == 0 { expect color.red() == lines.veins[cell] }
-  }
-}
-
-test "a new bite shows unless it misses, or is inside an old hole, whatever the colors" {
-  (x, y, radius, shows) = each(
-    (50.0, 20.0, 3.0, true),    // the rib
-    (0.0, 50.0, 3.0, true),     // the rim
-    (50.0, 110.0, 3.0, true),   // the stalk
-    (20.0, 20.0, 3.0, true),    // no vein
-    (-9.0, 50.0, 3.0, false),   // beside the leaf
-    (50.0, 60.0, 3.0, false),   // inside the old hole
-    (50.0, 60.0, 15.0, false),  // the old hole again
-  )
-
-  day = each(day_of(7, 1), day_of(1, 10))
-  var leaf = one_rib_leaf(200, [one_rib_bite(0, 50, 60, 15), one_rib_bite(day, x, y, radius)])
-  lines = Linework(leaf)
-  hidden = Palette { lace: Palette {}.background, vein: Palette {}.background }
-  for today in day - 1..=day + 1 {
-    leaf.advance_to(today)
-    for palette in [Palette {}, hidden] {
-      expect shows_new_bite(leaf, lines, palette) == (shows and today == day)
-    }
   }
 }
 

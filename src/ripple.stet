@@ -6,8 +6,8 @@ import ./measures { Ripple }
 pub data DatedRow { day: Day, count: Int } where count > 0
 
 // Returns the day of each row's leaves, from left to right. `rows` go from the neck to the hem.
-// `losses` are the days on which any of the leaf dies, falls or is eaten, in order. No leaf reaches
-// one before the row below it does, or what was lost would come back there.
+// `losses` are the days of loss, in order, as losses.stet finds them. No leaf reaches one before
+// the row below it does, or what was lost would come back there.
 pub fn leaf_days(rows: [DatedRow], ripple: Ripple, losses: [Day]) -> List<List<Day>> {
   proved require never_go_back(rows)
   require losses.is_sorted()
@@ -56,7 +56,7 @@ spec fn never_go_back(rows: [DatedRow]) -> Bool {
 }
 
 // Counts the pairs inward from the row's nearer end.
-spec fn DatedRow.asked(self, place: Int, ripple: Int) -> Int {
+pub spec fn DatedRow.asked(self, place: Int, ripple: Int) -> Int {
   min(@day + ((@count - 1) / 2 - min(place, @count - 1 - place)) * ripple, 365)
 }
 
@@ -70,7 +70,7 @@ spec fn has_every_loss(lower: [Day], upper: [Day], losses: [Day]) -> Bool {
 }
 
 // The day that the ripple calls for, which may be past the year's end.
-fn DatedRow.rippled(self, place: Int, ripple: Ripple) -> Int {
+pub fn DatedRow.rippled(self, place: Int, ripple: Ripple) -> Int {
   pairs_out = (2 * place + 1 - @count).abs() / 2
   @day + pairs_out * ripple
 }
@@ -79,27 +79,4 @@ fn DatedRow.rippled(self, place: Int, ripple: Ripple) -> Int {
 fn eve_of_loss(losses: [Day], day: Day) -> Day {
   next = losses.first_where(loss => loss > day) else return last_day
   next - 1
-}
-
-// The days that the ripple would take a row to before the row below it. No other loss matters.
-pub fn overrun_days(rows: [DatedRow], ripple: Ripple) -> List<Day> {
-  claim every day in 1..=last_day {
-    if is_overrun(rows, ripple, day) { result.has(day) }
-  }
-
-  var days = List<Day>()
-  for day in 1..=last_day {
-    for below in 1..rows.size {
-      if rows[below].day < day <= rows[below - 1].rippled(0, ripple) {
-        days.push(day)
-        break
-      }
-    }
-  }
-
-  days
-}
-
-spec fn is_overrun(rows: [DatedRow], ripple: Int, day: Int) -> Bool {
-  any below in 1..rows.size { rows[below].day < day <= rows[below - 1].asked(0, ripple) }
 }

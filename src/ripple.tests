@@ -28,17 +28,3 @@ test "when rows share a date and tissue dies daily, only the last one ripples" {
   expect leaf_days(rows_of([(250, 3), (250, 4), (250, 3)]), 2, [250, 251, 252])
     == [[250, 250, 250], [250, 250, 250, 250], [252, 250, 252]]
 }
-
-type Across = Int where 1 <= it <= 9
-
-test "only the losses on overrun days matter" (
-  drawn: List<(Day, Across)>,
-  ripple: Ripple,
-  lost: List<Day>,
-) {
-  (rows, losses) = (drawn.sorted().map(((day, count)) => DatedRow { day, count }), lost.sorted())
-  overrun = overrun_days(rows, ripple)
-  expect leaf_days(rows, ripple, overrun.filter(day => losses.has(day)))
-    == leaf_days(rows, ripple, losses)
-  expect overrun_days(rows, 0).is_empty()
-}

@@ -3,7 +3,9 @@ import json { Json }
 import ./bites { Bite }
 import ./calendar { Date }
 import ./geometry { point }
+import ./grid { Resolution }
 import ./growth { Fineness }
+import ./leaf { Leaf }
 import ./measures { Measures }
 import ./outline { Outline }
 import ./pigments { Palette }
@@ -28,6 +30,11 @@ pub data Design {
   bites: List<Bite>,
   fineness: Fineness,
   panel: Measures?,
+}
+
+// Grows the leaf as it is in spring, in a picture of this size.
+pub fn Design.grow(self, size: Resolution) -> Leaf {
+  Leaf(@outline, growth.grow(@outline, @fineness), @bites, size)
 }
 
 pub data BadDesign { message: Text }

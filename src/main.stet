@@ -5,8 +5,6 @@ import system
 import ./calendar { Date, Day, day_of }
 import ./design { BadDesign, Design }
 import ./grid { Resolution }
-import ./growth
-import ./leaf { Leaf }
 import ./linework { Linework }
 import ./panel
 import ./picture
@@ -47,8 +45,7 @@ fn days_to_draw(dates: [Date]) -> List<Day> {
 
 fn draw_year(chosen: Design, days: [Day], size: Resolution, folder: Path) {
   io.make_folders(folder)
-  grown = growth.grow(chosen.outline, chosen.fineness)
-  var leaf = Leaf(chosen.outline, grown, chosen.bites, size)
+  var leaf = chosen.grow(size)
   lines = Linework(leaf)
   for day in days {
     leaf.advance_to(day)

@@ -1,5 +1,7 @@
 // These tests run the real main on a simulated machine.
 import server/scenarios { CommandResult, read_file_bytes, run_command, write_file }
+import ./growth
+import ./leaf { Leaf }
 
 const kite = `"outline": "M50 100 20 60 50 0 80 60"`
 

@@ -1,4 +1,5 @@
 import ./calendar { day_of }
+import ./growth
 import ./measures { Ripple }
 import ./readback { colors_of }
 import ./shapes { Nibble, Shape }

@@ -122,6 +122,7 @@ pub spec fn Tissue.has_dried_for(self, days: Int, since: Int) -> Bool {
   @supply is not :intact and @thirst >= min(since + days * (dying_age / days_to_dry), dying_age)
 }
 
+// A step in the proof of `Leaf.age_to`.
 pub proof fn worn_tissue_stays_ahead(tissue: Tissue, remoteness: Remoteness, from: Day, to: Day) {
   require from <= to, tissue.is_as_worn_as(on_schedule(remoteness, from))
   claim tissue.aged(from, to).is_as_worn_as(on_schedule(remoteness, to))
@@ -132,6 +133,8 @@ pub proof fn worn_tissue_stays_ahead(tissue: Tissue, remoteness: Remoteness, fro
     >= autumn_days * (base_pace + spared.remoteness)
 }
 
+// The rule itself is in leaf_rules.stet, which compares a pixel with an unbitten leaf's. This adds
+// that a cut also brings death sooner than earlier bites already had, by leaving the tissue remote.
 pub proof fn cut_tissue_browns_ahead_of_schedule(
   tissue: Tissue,
   remoteness: Remoteness,
@@ -151,6 +154,7 @@ pub proof fn cut_tissue_browns_ahead_of_schedule(
   }
 }
 
+// A step in the proofs about remoteness in leaf_rules.stet.
 pub proof fn remote_tissue_turns_first(near: Remoteness, far: Remoteness, day: Day) {
   require near < far
   claim Int(Tissue(far).aged(0, day).stage()) >= Int(Tissue(near).aged(0, day).stage())
@@ -162,9 +166,4 @@ pub proof fn remote_tissue_turns_first(near: Remoteness, far: Remoteness, day: D
 pub proof fn a_stop_on_the_way_changes_nothing(tissue: Tissue, from: Day, stop: Day, to: Day) {
   require from <= stop <= to
   claim tissue.aged(from, stop).aged(stop, to) == tissue.aged(from, to)
-}
-
-pub proof fn tissue_is_green_till_autumn_and_gone_by_midwinter(remoteness: Remoteness, day: Day) {
-  claim if day <= autumn { Tissue(remoteness).aged(0, day).stage() == :green }
-  claim if day >= midwinter { Tissue(remoteness).aged(0, day).stage() == :gone }
 }

@@ -6,8 +6,8 @@ import ./svg_path
 fn expect_well_grown(outline: Outline, fineness: Fineness) {
   veins = grow(outline, fineness)
   grid = Grid(outline, fineness * cells_per_mesh)
-  base = veins.nodes.find_where(node => node.at == outline.base) else panic("no stalk")
-  for id in base + 1..veins.nodes.size {
+  expect veins.nodes[veins.base].at == outline.base
+  for id in veins.base + 1..veins.nodes.size {
     piece = veins.piece(id)
     expect piece.length() * max(grid.scale, F64(least_cells)) < 6
     expect encloses(outline.edge, piece.to)
@@ -40,8 +40,8 @@ test "no vein pokes out where the outline only clips a cell's corner" {
 
 // Whether some vein, past the stalk, runs through the air farther than this from the blade.
 fn strays(outline: Outline, veins: Veins, limit: F64) -> Bool {
-  base = veins.nodes.find_where(node => node.at == outline.base) else panic("no stalk")
-  for id in base + 1..veins.nodes.size {
+  expect veins.nodes[veins.base].at == outline.base
+  for id in veins.base + 1..veins.nodes.size {
     piece = veins.piece(id)
     for step in 0..16 {
       place = piece.from.mix(piece.to, F64(step) / 16)

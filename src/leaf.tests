@@ -2,7 +2,7 @@ import ./bites { Disc }
 import ./calendar { day_of }
 import ./geometry { distance, point }
 import ./growth
-import ./shapes { Nibble, Notch, Shape, one_rib_leaf, scribble }
+import ./shapes { Nibble, Notch, Shape, on_midrib, one_rib_leaf, scribble }
 import ./veins { Rank }
 
 test "in spring the stalk of any leaf feeds its whole blade" (corners: List<(i8, i8)>) {
@@ -70,13 +70,13 @@ fn tissue_at(leaf: Leaf, x: F64, y: F64) -> Tissue {
 }
 
 test "a bite through the midrib browns the tip in summer, and spares the base" {
-  x = Shape.oval.outline().base.x
-  var leaf = Shape.oval.leaf(bites: [Bite(day_of(6, 1), point(x, 0.4), 0.03)])
+  (x, y) = (on_midrib().x, on_midrib().y)
+  var leaf = Shape.oval.leaf(bites: [Bite(day_of(6, 1), on_midrib(), 0.03)])
   leaf.advance_to(day_of(5, 31))
   expect leaf.loads()[stalk_foot] == leaf.pixels.size
 
   leaf.advance_to(day_of(6, 1))
-  expect tissue_at(leaf, x, 0.4).stage() == :gone
+  expect tissue_at(leaf, x, y).stage() == :gone
   expect tissue_at(leaf, x, 0.15).stage() == :green and not tissue_at(leaf, x, 0.15).is_fed()
 
   leaf.advance_to(day_of(7, 1))
@@ -128,8 +128,7 @@ test "however near holes come to a whole vein, it feeds all of its other side" (
 }
 
 test "tissue that keeps its supply, but loses a rib nearby, turns sooner" {
-  center = point(Shape.oval.outline().base.x, 0.4)
-  var bitten = Shape.oval.leaf(bites: [Bite(day_of(6, 1), center, 0.03)])
+  var bitten = Shape.oval.leaf(bites: [Bite(day_of(6, 1), on_midrib(), 0.03)])
   var spared = Shape.oval.leaf()
   bitten.advance_to(day_of(10, 3))
   spared.advance_to(day_of(10, 3))
@@ -146,8 +145,7 @@ test "tissue that keeps its supply, but loses a rib nearby, turns sooner" {
 }
 
 test "after a bite in autumn, the green that's left is still the nearest to the veins" {
-  center = point(Shape.oval.outline().base.x, 0.4)
-  var leaf = Shape.oval.leaf(bites: [Bite(day_of(10, 1), center, 0.03)])
+  var leaf = Shape.oval.leaf(bites: [Bite(day_of(10, 1), on_midrib(), 0.03)])
   leaf.advance_to(day_of(10, 3))
   fed = leaf.pixels.map(pixel => pixel.tissue).filter(tissue => tissue.is_fed())
   green = fed.filter(tissue => tissue.stage() is :green).map(tissue => tissue.remoteness)

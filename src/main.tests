@@ -2,8 +2,24 @@
 import server/scenarios { CommandResult, read_file_bytes, run_command, write_file }
 import ./growth
 import ./leaf { Leaf }
+import ./shapes { Shape }
 
-const kite = `"outline": "M50 100 20 60 50 0 80 60"`
+// The fields that the designs are put together from.
+fn outline_of(path: Str) -> Text { "\"outline\": \"{path}\"" }
+
+const kite = outline_of("M50 100 20 60 50 0 80 60")
+
+fn oval(fineness: Int) -> Text { outline_of(Shape.oval.path) + ", \"fineness\": {fineness}" }
+
+const bitten_heart = outline_of(Shape.heart.path)
+  + `, "fineness": 30, "bites": [{"date": "06-10", "x": 50, "y": 30, "radius": 4}]`
+
+fn panel_of(measures: Str) -> Text { `, "panel": {` + measures + "}" }
+
+const flared_measures = `"length": 600, "neck": 120, "hem": 400, "leaf": 100, "dpi": 50`
+const flared = panel_of(flared_measures)
+
+fn flared_with_ripple(days: Int) -> Text { panel_of("{flared_measures}, \"ripple\": {days}") }
 
 fn with_design(fields: Str, scene: fn()) {
   scenarios.run(main, autostart: false, files: [("design", "\{{fields}}")], scene)
@@ -39,7 +55,7 @@ test "with no dates, the year runs from all green to all gone" with scenarios {
 }
 
 test "with no dates, the usual eight are drawn" with scenarios {
-  with_design(oval + `, "fineness": 30`, () => {
+  with_design(oval(30), () => {
     expect run_command("design --size 197 --out o") == CommandResult {
       stdout: """
         03-20.ppm: the stalk feeds 11370 of 11370 pixels (11370 green, 0 turning, 0 brown, 0 gone)
@@ -58,7 +74,7 @@ test "with no dates, the usual eight are drawn" with scenarios {
 
 test "the year runs from 03-01 to 02-29, and is saved in a folder of any depth" with scenarios {
   dates = "02-29 10-19 03-01 10-18 09-24 10-19"
-  with_design(oval + `, "fineness": 30`, () => {
+  with_design(oval(30), () => {
     expect run_command("design {dates} --size 197 -o prints/oval") == CommandResult {
       stdout: """
         03-01.ppm: the stalk feeds 11370 of 11370 pixels (11370 green, 0 turning, 0 brown, 0 gone)
@@ -94,7 +110,7 @@ test "a bite is placed in the outline's own units" with scenarios {
 
 test "a leaf whose stalk is bitten through is brown in a month, and hangs on" with scenarios {
   bites = `, "bites": [{"date": "06-10", "x": 50, "y": 112, "radius": 6}]`
-  with_design(oval + `, "fineness": 30` + bites, () => {
+  with_design(oval(30) + bites, () => {
     expect run_command("design 06-09 06-10 07-10 11-06 12-21 --size 197 -o o") == CommandResult {
       stdout: """
         06-09.ppm: the stalk feeds 11370 of 11370 pixels (11370 green, 0 turning, 0 brown, 0 gone)
@@ -115,7 +131,7 @@ test "a bite on the first point cuts off the whole blade, even in a narrow notch
   )
 
   bite = `{"date": "06-10", "x": 50, "radius": 3, "y": ` + "{y}}"
-  with_design("\"outline\": \"{path}\", \"bites\": [{bite}]", () => {
+  with_design(outline_of(path) + ", \"bites\": [{bite}]", () => {
     expect run_command("design 06-01 07-20 --size 600 --out o") == CommandResult {
       stdout: """
         06-01.ppm: the stalk feeds {pixels} of {pixels} pixels ({pixels} green, 0 turning, 0 brown, 0 gone)
@@ -185,7 +201,7 @@ test "an outline with an arc is refused" with scenarios {
 test "an outline with nothing inside is refused, as a straight line is" with scenarios {
   around = "C0 90 10 30 50 0 C90 30 100 90 50 100"
   path = each("M50 100 {around} {around}Z", "M0 0 10 0 10 10 10 0Z")
-  with_design("\"outline\": \"{path}\"", () => {
+  with_design(outline_of(path), () => {
     expect run_command("design 07-15 --out o")
       == CommandResult { exit_code: 2, stderr: "leaf: design: outline: it encloses no area\n" }
     expect read_file_bytes("o/07-15.ppm") is none
@@ -214,14 +230,8 @@ test "a wrong command line exits with 2, and output that can't be saved with 3" 
   })
 }
 
-const oval = `"outline": "M50 100 C0 90 10 30 50 0 C90 30 100 90 50 100Z"`
-
-fn panel_of(measures: Str) -> Text { `, "panel": {` + measures + "}" }
-
-const flared = panel_of(`"length": 600, "neck": 120, "hem": 400, "leaf": 100, "dpi": 50`)
-
 test "a panel passes through the usual eight dates, and is all that's saved" with scenarios {
-  with_design(oval + `, "fineness": 30` + flared, () => {
+  with_design(oval(30) + flared, () => {
     expect run_command("design --panel --out o") == CommandResult {
       stdout: """
         panel.ppm: 847 x 1241 pixels at 50 dpi
@@ -243,10 +253,8 @@ test "a panel passes through the usual eight dates, and is all that's saved" wit
 }
 
 test "a panel's dates are stops, in order and without repeats, and its bites show" with scenarios {
-  fields = `"outline": "M50 80 C10 120 -20 50 50 0 C120 50 90 120 50 80 Z", "fineness": 30, `
-    + `"bites": [{"date": "06-10", "x": 50, "y": 30, "radius": 4}]`
-    + panel_of(`"length": 200, "neck": 130, "hem": 130, "leaf": 40, "seam": 10, "gap": 3`)
-  with_design(fields, () => {
+  measures = `"length": 200, "neck": 130, "hem": 130, "leaf": 40, "seam": 10, "gap": 3`
+  with_design(bitten_heart + panel_of(measures), () => {
     expect run_command("design 12-21 06-01 07-01 06-01 --panel --out o") == CommandResult {
       stdout: """
         panel.ppm: 886 x 1299 pixels at 150 dpi
@@ -263,7 +271,7 @@ test "a panel's dates are stops, in order and without repeats, and its bites sho
 
 test "in a pointed panel, the year starts at the first row that isn't empty" with scenarios {
   pointed = `"length": 400, "neck": 1, "hem": 170, "leaf": 80, "seam": 5, "gap": 2, "dpi": 127`
-  with_design(oval + `, "fineness": 20` + panel_of(pointed), () => {
+  with_design(oval(20) + panel_of(pointed), () => {
     expect run_command("design 10-01 02-29 --panel --out o") == CommandResult {
       stdout: """
         panel.ppm: 900 x 2050 pixels at 127 dpi
@@ -279,7 +287,7 @@ test "in a pointed panel, the year starts at the first row that isn't empty" wit
 
 test "without --panel, a panel changes nothing, even one that couldn't be drawn" with scenarios {
   unfit = panel_of(`"length": 1, "neck": 1, "hem": 5000, "leaf": 1, "dpi": 600`)
-  with_design(oval + `, "fineness": 30` + each(flared, flared_with_ripple(3), unfit), () => {
+  with_design(oval(30) + each(flared, flared_with_ripple(3), unfit), () => {
     expect run_command("design 10-05 --size 197 --out o") == CommandResult {
       stdout: """
         10-05.ppm: the stalk feeds 11370 of 11370 pixels (2766 green, 8604 turning, 0 brown, 0 gone)
@@ -312,19 +320,15 @@ test "a panel that can't be drawn is refused, with the reason" with scenarios {
     ),
   )
 
-  with_design(if measures == "" { oval } else { oval + panel_of(measures) }, () => {
+  with_design(if measures == "" { oval(80) } else { oval(80) + panel_of(measures) }, () => {
     expect run_command("design --panel --out o")
       == CommandResult { exit_code: 2, stderr: "leaf: design: {message}\n" }
     expect read_file_bytes("o/panel.ppm") is none
   })
 }
 
-fn flared_with_ripple(days: Int) -> Text {
-  panel_of(`"length": 600, "neck": 120, "hem": 400, "leaf": 100, "dpi": 50, "ripple": ` + "{days}")
-}
-
 test "a rippled row's line gives both dates, and the middle leaf's counts" with scenarios {
-  with_design(oval + `, "fineness": 30` + flared_with_ripple(3), () => {
+  with_design(oval(30) + flared_with_ripple(3), () => {
     expect run_command("design --panel --out o") == CommandResult {
       stdout: """
         panel.ppm: 847 x 1241 pixels at 50 dpi
@@ -343,11 +347,9 @@ test "a rippled row's line gives both dates, and the middle leaf's counts" with 
 }
 
 test "a ripple may pass a bite, and the last date that was asked for" with scenarios {
-  fields = `"outline": "M50 80 C10 120 -20 50 50 0 C120 50 90 120 50 80 Z", "fineness": 30, `
-    + `"bites": [{"date": "06-10", "x": 50, "y": 30, "radius": 4}]`
   measures = `"length": 130, "neck": 260, "hem": 260, "leaf": 40, "seam": 10, "gap": 3, `
     + `"dpi": 100, "ripple": 6`
-  with_design(fields + panel_of(measures), () => {
+  with_design(bitten_heart + panel_of(measures), () => {
     expect run_command("design 06-01 10-01 --panel --out o") == CommandResult {
       stdout: """
         panel.ppm: 1102 x 590 pixels at 100 dpi
@@ -362,7 +364,7 @@ test "a ripple may pass a bite, and the last date that was asked for" with scena
 
 test "a ripple stops at 02-29" with scenarios {
   measures = `"length": 200, "neck": 420, "hem": 420, "leaf": 100, "dpi": 50, "ripple": 30`
-  with_design(oval + `, "fineness": 20` + panel_of(measures), () => {
+  with_design(oval(20) + panel_of(measures), () => {
     expect run_command("design 06-01 01-15 --panel --out o") == CommandResult {
       stdout: """
         panel.ppm: 887 x 454 pixels at 50 dpi
@@ -375,7 +377,7 @@ test "a ripple stops at 02-29" with scenarios {
 }
 
 test "with a ripple of 0, each row has one date" with scenarios {
-  with_design(oval + `, "fineness": 30` + flared_with_ripple(0), () => {
+  with_design(oval(30) + flared_with_ripple(0), () => {
     expect run_command("design 10-05 11-25 --panel --out o") == CommandResult {
       stdout: """
         panel.ppm: 847 x 1241 pixels at 50 dpi
@@ -394,7 +396,7 @@ test "with a ripple of 0, each row has one date" with scenarios {
 }
 
 test "a line gives the date that a leaf was held back to, so that nothing revives" with scenarios {
-  with_design(oval + `, "fineness": 30` + flared_with_ripple(20), () => {
+  with_design(oval(30) + flared_with_ripple(20), () => {
     dates = each(
       // Row 3 passes row 4, since nothing dies until 10-19, and row 7 passes a row that's all gone.
       (
@@ -416,7 +418,7 @@ test "a line gives the date that a leaf was held back to, so that nothing revive
 
 fn rippled_oval(bites: Str) -> Text {
   measures = `"length": 200, "neck": 420, "hem": 420, "leaf": 100, "dpi": 75, "ripple": 10`
-  oval + `, "fineness": 30, "bites": [` + bites + "]" + panel_of(measures)
+  oval(30) + `, "bites": [` + bites + "]" + panel_of(measures)
 }
 
 test "a bite in the winter lace holds a leaf back" with scenarios {
@@ -448,7 +450,7 @@ test "a bite through the stalk holds a leaf back, and one that misses doesn't" w
 }
 
 test "a bad ripple is refused, with or without --panel" with scenarios {
-  with_design(oval + flared_with_ripple(each(31, -1)), () => {
+  with_design(oval(80) + flared_with_ripple(each(31, -1)), () => {
     for command in ["design --panel --out o", "design 10-05 --out o"] {
       expect run_command(command) == CommandResult {
         exit_code: 2,
@@ -462,7 +464,7 @@ test "a bad ripple is refused, with or without --panel" with scenarios {
 
 test "--panel refuses any --size, even the default" with scenarios {
   size = each(800, 1600)
-  with_design(oval + flared, () => {
+  with_design(oval(80) + flared, () => {
     refusal = run_command("design --panel --size {size} --out o")
     expect refusal.exit_code == 2 and refusal.stdout == ""
     expect refusal.stderr.contains("--size can't be used with --panel")

@@ -1,7 +1,7 @@
 import ./calendar { Day, day_of }
 import ./geometry { Bounds, Segment, distance }
 import ./readback { painted, to_color, vein_inks }
-import ./shapes { Nibble, Shape }
+import ./shapes { Nibble, Shape, on_midrib }
 import ./veins { stalk_foot }
 
 test "in summer the blade is green inside its rim" {
@@ -28,7 +28,7 @@ test "in winter there's only the lace, on the lines that were drawn in spring" {
 }
 
 test "veins brown with their tissue, so a dead lobe has no living ones" {
-  center = point(Shape.oval.outline().base.x, 0.4)
+  center = on_midrib()
   var leaf = Shape.oval.leaf(200, [Bite(day_of(6, 1), center, 0.03)])
   lines = Linework(leaf)
   leaf.advance_to(day_of(7, 15))
@@ -89,8 +89,7 @@ test "wherever a vein is drawn, it's alive or dead with tissue that's beside it"
 fn stalk_color_on(take leaf: Leaf, day: Day) -> colors.Color {
   lines = Linework(leaf)
   leaf.advance_to(day)
-  base = leaf.veins.nodes.find_where(node => node.at == leaf.outline.base) else panic("no stalk")
-  painted(leaf, lines, vein_inks)[leaf.grid.cell_at(leaf.veins.nodes[base / 2].at)]
+  painted(leaf, lines, vein_inks)[leaf.grid.cell_at(leaf.veins.nodes[leaf.veins.base / 2].at)]
 }
 
 test "the stalk is green until the ribs turn, and is lace once they've died" {
@@ -116,7 +115,7 @@ test "the stalk stays green while it feeds the leaf, even if the pixel where it 
 }
 
 test "between the veins, each pixel shows its own tissue on that day" {
-  center = point(Shape.oval.outline().base.x, 0.4)
+  center = on_midrib()
   var leaf = Shape.oval.leaf(150, [Bite(day_of(4, 20), center, 0.03)])
   (lines, palette) = (Linework(leaf), Palette {})
   leaf.advance_to(each(day_of(4, 28), day_of(7, 15), day_of(10, 5), day_of(11, 10)))

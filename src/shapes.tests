@@ -1,7 +1,7 @@
 // Outlines and leaves that the tests share.
 import ./bites { Bite }
 import ./calendar { Day }
-import ./geometry { point }
+import ./geometry { Point, point }
 import ./grid { Resolution }
 import ./growth
 import ./leaf { Leaf }
@@ -11,7 +11,7 @@ import ./svg_path
 import ./veins { Node, NodeId, Veins, stalk_foot }
 
 pub table Shape | path: Str {
-  oval          | "M50 100 C0 90 15 30 50 0 C85 30 100 90 50 100"
+  oval          | "M50 100 C0 90 10 30 50 0 C90 30 100 90 50 100Z"
   heart         | "M50 80 C10 120 -20 50 50 0 C120 50 90 120 50 80"
   lily_pad      | "M50 50 L47 100 C-15 95 -15 0 50 0 C115 0 115 95 53 100"
   star          | "M50 80 10 90 30 65 0 30 38 45 50 0 62 45 100 30 70 65 90 90"
@@ -27,6 +27,9 @@ pub fn Shape.outline(self) -> Outline { Outline(svg_path.parse(@path)) }
 pub fn Shape.leaf(self, resolution: Resolution = 96, bites: List<Bite> = []) -> Leaf {
   Leaf(@outline(), growth.grow(@outline(), 10, least: 100), bites, resolution)
 }
+
+// A place on the oval's midrib, about halfway up the blade.
+pub fn on_midrib() -> Point { point(Shape.oval.outline().base.x, 0.4) }
 
 // An outline through any corners at all, or none if it's refused.
 pub fn scribble(corners: [(i8, i8)]) -> Outline? {

@@ -3,10 +3,10 @@ import ./geometry { distance, point }
 import ./picture { paint }
 import ./pigments { Palette }
 import ./readback { painted }
-import ./shapes { Nibble, Shape, one_rib_bite, one_rib_leaf }
+import ./shapes { Nibble, Shape, on_midrib, one_rib_bite, one_rib_leaf }
 
 test "a bite leaves a hole from its day on, even in the lace" {
-  center = point(Shape.oval.outline().base.x, 0.4)
+  center = on_midrib()
   var leaf = Shape.oval.leaf(bites: [Bite(day_of(6, 1), center, 0.05)])
   lines = Linework(leaf)
   leaf.advance_to(each(day_of(5, 31), day_of(6, 1), day_of(12, 21)))
@@ -56,7 +56,7 @@ test "a hole's dark edge stays in the winter lace, even if it touches no vein" {
 }
 
 test "the hole that's painted is the one that was eaten" {
-  bite = Bite(0, point(Shape.oval.outline().base.x, 0.4), 0.1)
+  bite = Bite(0, on_midrib(), 0.1)
   var leaf = Shape.oval.leaf(200, [bite])
   lines = Linework(leaf)
   leaf.advance_to(0)

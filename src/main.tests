@@ -27,32 +27,7 @@ fn with_design(fields: Str, scene: fn()) {
 
 fn saved(path: Str) -> List<u8> { read_file_bytes(path) else panic("the picture wasn't saved") }
 
-test "each date is drawn once, in the order of the leaf's year" with scenarios {
-  with_design(kite, () => {
-    expect run_command("design 01-10 10-05 04-01 10-05 -o year --size 100") == CommandResult {
-      stdout: """
-        04-01.ppm: the stalk feeds 1889 of 1889 pixels (1889 green, 0 turning, 0 brown, 0 gone)
-        10-05.ppm: the stalk feeds 1889 of 1889 pixels (884 green, 1005 turning, 0 brown, 0 gone)
-        01-10.ppm: the stalk feeds 0 of 1889 pixels (0 green, 0 turning, 0 brown, 1889 gone)
-
-        """,
-    }
-
-    for date in ["04-01", "10-05", "01-10"] {
-      expect saved("year/{date}.ppm").starts_with("P6\n54 100\n255\n")
-    }
-  })
-}
-
-test "with no dates, the year runs from all green to all gone" with scenarios {
-  with_design(kite, () => {
-    report = run_command("design -o year --size 64").stdout
-    lines = report.lines()
-    expect lines.size == 8
-    expect lines[0].ends_with(" 0 turning, 0 brown, 0 gone)")
-    expect lines[7].contains("(0 green, 0 turning, 0 brown, ")
-  })
-}
+// A year of single pictures.
 
 test "with no dates, the usual eight are drawn" with scenarios {
   with_design(oval(30), () => {
@@ -68,6 +43,33 @@ test "with no dates, the usual eight are drawn" with scenarios {
         12-21.ppm: the stalk feeds 0 of 11370 pixels (0 green, 0 turning, 0 brown, 11370 gone)
 
         """,
+    }
+  })
+}
+
+test "with no dates, the year runs from all green to all gone" with scenarios {
+  with_design(kite, () => {
+    report = run_command("design -o year --size 64").stdout
+    lines = report.lines()
+    expect lines.size == 8
+    expect lines[0].ends_with(" 0 turning, 0 brown, 0 gone)")
+    expect lines[7].contains("(0 green, 0 turning, 0 brown, ")
+  })
+}
+
+test "each date is drawn once, in the order of the leaf's year" with scenarios {
+  with_design(kite, () => {
+    expect run_command("design 01-10 10-05 04-01 10-05 -o year --size 100") == CommandResult {
+      stdout: """
+        04-01.ppm: the stalk feeds 1889 of 1889 pixels (1889 green, 0 turning, 0 brown, 0 gone)
+        10-05.ppm: the stalk feeds 1889 of 1889 pixels (884 green, 1005 turning, 0 brown, 0 gone)
+        01-10.ppm: the stalk feeds 0 of 1889 pixels (0 green, 0 turning, 0 brown, 1889 gone)
+
+        """,
+    }
+
+    for date in ["04-01", "10-05", "01-10"] {
+      expect saved("year/{date}.ppm").starts_with("P6\n54 100\n255\n")
     }
   })
 }
@@ -90,12 +92,43 @@ test "the year runs from 03-01 to 02-29, and is saved in a folder of any depth" 
   })
 }
 
+test "each file shows the designer's leaf on its own date, with the veins of spring"
+    with scenarios {
+  fields = kite
+    + `, "fineness": 12, "colors": {"gold": "orange"}, `
+    + `"bites": [{"date": "03-01", "x": 50, "y": 40, "radius": 4}]`
+  chosen = design.parse("\{{fields}}")
+  spring = Leaf(chosen.outline, growth.grow(chosen.outline, 12), chosen.bites, 120)
+  with_design(fields, () => {
+    expect run_command("design 10-15 03-01 07-01 -o year --size 120").exit_code == 0
+    for day in [day_of(3, 1), day_of(7, 1), day_of(10, 15)] {
+      var dated = copy spring
+      dated.advance_to(day)
+      expect saved("year/{Date { day }}.ppm")
+        == picture.paint(dated, Linework(spring), chosen.palette).file
+    }
+  })
+}
+
 test "the designer's colors are used" with scenarios {
   with_design(kite + `, "colors": {"background": "#102030"}`, () => {
     expect run_command("design 06-01 -o year --size 64").exit_code == 0
     expect saved("year/06-01.ppm").ends_with([0x10, 0x20, 0x30])
   })
 }
+
+test "a figure of eight is drawn" with scenarios {
+  with_design(`"outline": "M0 0 10 10 10 0 0 10Z"`, () => {
+    expect run_command("design 07-15 --size 300 --out o") == CommandResult {
+      stdout: """
+        07-15.ppm: the stalk feeds 28596 of 28596 pixels (28596 green, 0 turning, 0 brown, 0 gone)
+
+        """,
+    }
+  })
+}
+
+// Bites.
 
 test "a bite is placed in the outline's own units" with scenarios {
   with_design(kite + `, "bites": [{"date": "05-02", "x": 50, "y": 102, "radius": 1}]`, () => {
@@ -142,93 +175,7 @@ test "a bite on the first point cuts off the whole blade, even in a narrow notch
   })
 }
 
-test "each file shows the designer's leaf on its own date, with the veins of spring"
-    with scenarios {
-  fields = kite
-    + `, "fineness": 12, "colors": {"gold": "orange"}, `
-    + `"bites": [{"date": "03-01", "x": 50, "y": 40, "radius": 4}]`
-  chosen = design.parse("\{{fields}}")
-  spring = Leaf(chosen.outline, growth.grow(chosen.outline, 12), chosen.bites, 120)
-  with_design(fields, () => {
-    expect run_command("design 10-15 03-01 07-01 -o year --size 120").exit_code == 0
-    for day in [day_of(3, 1), day_of(7, 1), day_of(10, 15)] {
-      var dated = copy spring
-      dated.advance_to(day)
-      expect saved("year/{Date { day }}.ppm")
-        == picture.paint(dated, Linework(spring), chosen.palette).file
-    }
-  })
-}
-
-fn bitten_kite(radius: Str) -> Text {
-  kite + `, "bites": [{"date": "05-02", "x": 0, "y": 0, "radius": ` + radius + `}]`
-}
-
-table Mistake | fields: Text                              | message: Str {
-  no_outline  | ""                                        | `"outline": is needed`
-  bad_path    | `"outline": "M0 0 5"`                     | `outline: expected a number, at character 7`
-  flat        | `"outline": "M0 0 5 5"`                   | `outline: it encloses no area`
-  sliver      | `"outline": "M0 0 100 0 50 0.0001Z"`      | `outline: it encloses no area`
-  bad_color   | kite + `, "colors": {"red": "rouge"}`     | `"colors.red": must be a color, such as #3366cc`
-  clear_color | kite + `, "colors": {"red": "#ff000080"}` | `"colors.red": must be opaque`
-  misspelling | kite + `, "colours": {}`                  | `line 1: colours isn't allowed here. Did you mean colors?`
-  no_radius   | bitten_kite("0")                          | `"bites[0].radius": must be more than 0`
-  huge_bite   | bitten_kite("1e300")                      | `the bite on 05-02: its numbers are too large`
-  too_coarse  | kite + `, "fineness": 7`                  | `"fineness": must be 8 to 400`
-  bad_measure | kite + panel_of(`"length": 0`)            | `"panel.length": must be 1 to 5000`
-}
-
-test "a mistake in the design is named, and nothing is drawn" with scenarios {
-  mistake = each(Mistake.all)
-  with_design(mistake.fields, () => {
-    expect run_command("design 06-01 -o year")
-      == CommandResult { exit_code: 2, stderr: "leaf: design: {mistake.message}\n" }
-    expect read_file_bytes("year/06-01.ppm") is none
-  })
-}
-
-test "an outline with an arc is refused" with scenarios {
-  with_design(`"outline": "M50 100 A50 50 0 1 1 51 100Z"`, () => {
-    expect run_command("design 07-15 --out o") == CommandResult {
-      exit_code: 2,
-      stderr: "leaf: design: outline: expected one of the commands M, L, H, V, C, S, Q, T and Z, at character 10\n",
-    }
-
-    expect read_file_bytes("o/07-15.ppm") is none
-  })
-}
-
-test "an outline with nothing inside is refused, as a straight line is" with scenarios {
-  around = "C0 90 10 30 50 0 C90 30 100 90 50 100"
-  path = each("M50 100 {around} {around}Z", "M0 0 10 0 10 10 10 0Z")
-  with_design(outline_of(path), () => {
-    expect run_command("design 07-15 --out o")
-      == CommandResult { exit_code: 2, stderr: "leaf: design: outline: it encloses no area\n" }
-    expect read_file_bytes("o/07-15.ppm") is none
-  })
-}
-
-test "a figure of eight is drawn" with scenarios {
-  with_design(`"outline": "M0 0 10 10 10 0 0 10Z"`, () => {
-    expect run_command("design 07-15 --size 300 --out o") == CommandResult {
-      stdout: """
-        07-15.ppm: the stalk feeds 28596 of 28596 pixels (28596 green, 0 turning, 0 brown, 0 gone)
-
-        """,
-    }
-  })
-}
-
-test "a wrong command line exits with 2, and output that can't be saved with 3" with scenarios {
-  with_design(kite, () => {
-    for wrong in ["design", "missing -o year", "design 04-31 -o year", "design -o year --size 63"] {
-      expect run_command(wrong).exit_code == 2
-    }
-
-    write_file("taken", "")
-    expect run_command("design -o taken --size 64").exit_code == 3
-  })
-}
+// A panel.
 
 test "a panel passes through the usual eight dates, and is all that's saved" with scenarios {
   with_design(oval(30) + flared, () => {
@@ -299,31 +246,24 @@ test "without --panel, a panel changes nothing, even one that couldn't be drawn"
   })
 }
 
-test "a panel that can't be drawn is refused, with the reason" with scenarios {
-  (measures, message) = each(
-    ("", `"panel": is needed for --panel`),
-    (
-      `"length": 600, "neck": 401, "hem": 400, "leaf": 100, "dpi": 50`,
-      `"panel": neck must be at most hem`,
-    ),
-    (
-      `"length": 600, "neck": 20, "hem": 30, "leaf": 100, "dpi": 50`,
-      "panel: there's room for fewer than two rows",
-    ),
-    (
-      `"length": 600, "neck": 20, "hem": 30, "leaf": 10`,
-      "panel: leaf comes to 59 pixels, and must be 64 to 16384",
-    ),
-    (
-      `"length": 4000, "neck": 20, "hem": 30, "leaf": 20`,
-      "panel: the picture would be 355 x 23800 pixels, which is over 20000; lower length, seam or dpi",
-    ),
-  )
+// A rippled panel.
 
-  with_design(if measures == "" { oval(80) } else { oval(80) + panel_of(measures) }, () => {
-    expect run_command("design --panel --out o")
-      == CommandResult { exit_code: 2, stderr: "leaf: design: {message}\n" }
-    expect read_file_bytes("o/panel.ppm") is none
+test "with a ripple of 0, each row has one date" with scenarios {
+  with_design(oval(30) + flared_with_ripple(0), () => {
+    expect run_command("design 10-05 11-25 --panel --out o") == CommandResult {
+      stdout: """
+        panel.ppm: 847 x 1241 pixels at 50 dpi
+        row 1, 10-05, 1 across: the stalk feeds 11370 of 11370 pixels (2766 green, 8604 turning, 0 brown, 0 gone)
+        row 2, 10-12, 2 across: the stalk feeds 11370 of 11370 pixels (0 green, 11370 turning, 0 brown, 0 gone)
+        row 3, 10-19, 3 across: the stalk feeds 11369 of 11370 pixels (0 green, 11369 turning, 1 brown, 0 gone)
+        row 4, 10-26, 2 across: the stalk feeds 10548 of 11370 pixels (0 green, 10548 turning, 822 brown, 0 gone)
+        row 5, 11-03, 3 across: the stalk feeds 5780 of 11370 pixels (0 green, 5780 turning, 5590 brown, 0 gone)
+        row 6, 11-10, 4 across: the stalk feeds 1833 of 11370 pixels (0 green, 1833 turning, 9507 brown, 30 gone)
+        row 7, 11-17, 5 across: the stalk feeds 342 of 11370 pixels (0 green, 342 turning, 10009 brown, 1019 gone)
+        row 8, 11-25, 4 across: the stalk feeds 0 of 11370 pixels (0 green, 0 turning, 6950 brown, 4420 gone)
+
+        """,
+    }
   })
 }
 
@@ -370,25 +310,6 @@ test "a ripple stops at 02-29" with scenarios {
         panel.ppm: 887 x 454 pixels at 50 dpi
         row 1, 06-01 to 07-31, 5 across: the stalk feeds 11370 of 11370 pixels (11370 green, 0 turning, 0 brown, 0 gone)
         row 2, 01-15 to 02-29, 6 across: the stalk feeds 0 of 11370 pixels (0 green, 0 turning, 0 brown, 11370 gone)
-
-        """,
-    }
-  })
-}
-
-test "with a ripple of 0, each row has one date" with scenarios {
-  with_design(oval(30) + flared_with_ripple(0), () => {
-    expect run_command("design 10-05 11-25 --panel --out o") == CommandResult {
-      stdout: """
-        panel.ppm: 847 x 1241 pixels at 50 dpi
-        row 1, 10-05, 1 across: the stalk feeds 11370 of 11370 pixels (2766 green, 8604 turning, 0 brown, 0 gone)
-        row 2, 10-12, 2 across: the stalk feeds 11370 of 11370 pixels (0 green, 11370 turning, 0 brown, 0 gone)
-        row 3, 10-19, 3 across: the stalk feeds 11369 of 11370 pixels (0 green, 11369 turning, 1 brown, 0 gone)
-        row 4, 10-26, 2 across: the stalk feeds 10548 of 11370 pixels (0 green, 10548 turning, 822 brown, 0 gone)
-        row 5, 11-03, 3 across: the stalk feeds 5780 of 11370 pixels (0 green, 5780 turning, 5590 brown, 0 gone)
-        row 6, 11-10, 4 across: the stalk feeds 1833 of 11370 pixels (0 green, 1833 turning, 9507 brown, 30 gone)
-        row 7, 11-17, 5 across: the stalk feeds 342 of 11370 pixels (0 green, 342 turning, 10009 brown, 1019 gone)
-        row 8, 11-25, 4 across: the stalk feeds 0 of 11370 pixels (0 green, 0 turning, 6950 brown, 4420 gone)
 
         """,
     }
@@ -449,6 +370,84 @@ test "a bite through the stalk holds a leaf back, and one that misses doesn't" w
   })
 }
 
+// Refusals, and pictures that can't be saved.
+
+fn bitten_kite(radius: Str) -> Text {
+  kite + `, "bites": [{"date": "05-02", "x": 0, "y": 0, "radius": ` + radius + `}]`
+}
+
+table Mistake | fields: Text                              | message: Str {
+  no_outline  | ""                                        | `"outline": is needed`
+  bad_path    | `"outline": "M0 0 5"`                     | `outline: expected a number, at character 7`
+  flat        | `"outline": "M0 0 5 5"`                   | `outline: it encloses no area`
+  sliver      | `"outline": "M0 0 100 0 50 0.0001Z"`      | `outline: it encloses no area`
+  bad_color   | kite + `, "colors": {"red": "rouge"}`     | `"colors.red": must be a color, such as #3366cc`
+  clear_color | kite + `, "colors": {"red": "#ff000080"}` | `"colors.red": must be opaque`
+  misspelling | kite + `, "colours": {}`                  | `line 1: colours isn't allowed here. Did you mean colors?`
+  no_radius   | bitten_kite("0")                          | `"bites[0].radius": must be more than 0`
+  huge_bite   | bitten_kite("1e300")                      | `the bite on 05-02: its numbers are too large`
+  too_coarse  | kite + `, "fineness": 7`                  | `"fineness": must be 8 to 400`
+  bad_measure | kite + panel_of(`"length": 0`)            | `"panel.length": must be 1 to 5000`
+}
+
+test "a mistake in the design is named, and nothing is drawn" with scenarios {
+  mistake = each(Mistake.all)
+  with_design(mistake.fields, () => {
+    expect run_command("design 06-01 -o year")
+      == CommandResult { exit_code: 2, stderr: "leaf: design: {mistake.message}\n" }
+    expect read_file_bytes("year/06-01.ppm") is none
+  })
+}
+
+test "an outline with an arc is refused" with scenarios {
+  with_design(`"outline": "M50 100 A50 50 0 1 1 51 100Z"`, () => {
+    expect run_command("design 07-15 --out o") == CommandResult {
+      exit_code: 2,
+      stderr: "leaf: design: outline: expected one of the commands M, L, H, V, C, S, Q, T and Z, at character 10\n",
+    }
+
+    expect read_file_bytes("o/07-15.ppm") is none
+  })
+}
+
+test "an outline with nothing inside is refused, as a straight line is" with scenarios {
+  around = "C0 90 10 30 50 0 C90 30 100 90 50 100"
+  path = each("M50 100 {around} {around}Z", "M0 0 10 0 10 10 10 0Z")
+  with_design(outline_of(path), () => {
+    expect run_command("design 07-15 --out o")
+      == CommandResult { exit_code: 2, stderr: "leaf: design: outline: it encloses no area\n" }
+    expect read_file_bytes("o/07-15.ppm") is none
+  })
+}
+
+test "a panel that can't be drawn is refused, with the reason" with scenarios {
+  (measures, message) = each(
+    ("", `"panel": is needed for --panel`),
+    (
+      `"length": 600, "neck": 401, "hem": 400, "leaf": 100, "dpi": 50`,
+      `"panel": neck must be at most hem`,
+    ),
+    (
+      `"length": 600, "neck": 20, "hem": 30, "leaf": 100, "dpi": 50`,
+      "panel: there's room for fewer than two rows",
+    ),
+    (
+      `"length": 600, "neck": 20, "hem": 30, "leaf": 10`,
+      "panel: leaf comes to 59 pixels, and must be 64 to 16384",
+    ),
+    (
+      `"length": 4000, "neck": 20, "hem": 30, "leaf": 20`,
+      "panel: the picture would be 355 x 23800 pixels, which is over 20000; lower length, seam or dpi",
+    ),
+  )
+
+  with_design(if measures == "" { oval(80) } else { oval(80) + panel_of(measures) }, () => {
+    expect run_command("design --panel --out o")
+      == CommandResult { exit_code: 2, stderr: "leaf: design: {message}\n" }
+    expect read_file_bytes("o/panel.ppm") is none
+  })
+}
+
 test "a bad ripple is refused, with or without --panel" with scenarios {
   with_design(oval(80) + flared_with_ripple(each(31, -1)), () => {
     for command in ["design --panel --out o", "design 10-05 --out o"] {
@@ -469,6 +468,17 @@ test "--panel refuses any --size, even the default" with scenarios {
     expect refusal.exit_code == 2 and refusal.stdout == ""
     expect refusal.stderr.contains("--size can't be used with --panel")
     expect read_file_bytes("o/panel.ppm") is none
+  })
+}
+
+test "a wrong command line exits with 2, and output that can't be saved with 3" with scenarios {
+  with_design(kite, () => {
+    for wrong in ["design", "missing -o year", "design 04-31 -o year", "design -o year --size 63"] {
+      expect run_command(wrong).exit_code == 2
+    }
+
+    write_file("taken", "")
+    expect run_command("design -o taken --size 64").exit_code == 3
   })
 }
 

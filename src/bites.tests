@@ -17,7 +17,7 @@ test "a bite eats just the cells whose centers it covers" (nibble: Nibble) {
   expect_eats_what_it_covers(nibble.bite())
 }
 
-test "and so does a large one, even over the page's edge" {
+test "a large bite eats just the cells that it covers, even over the page's edge" {
   center = each(point(0.5, 0.5), point(0, 0), point(1.2, 0.9))
   expect_eats_what_it_covers(Bite(0, center, each(0.45, 3.0)))
 }

@@ -19,7 +19,8 @@ test "the cloth has round corners, and a cutting line all the way around" {
   ]
 }
 
-// The ticket's words, in floating point. The slack only lets exact ties in.
+// The cloth is all that's inside the stitching line or within `seam` of it, and its outer edge is
+// the cutting line. This is in floating point, and the slack only lets exact ties in.
 fn zone_by_distance(cloth: Cloth, x: Int, y: Int) -> Zone {
   (middle, top) = (F64(cloth.seam) + F64(cloth.hem) / 2, F64(cloth.seam))
   stitching = sides([
@@ -53,7 +54,7 @@ test "every pixel's zone follows from its distance to the stitching line" (sizes
   }
 }
 
-test "it does in the largest pictures too" {
+test "in the largest pictures, a pixel's zone still follows from its distance" {
   seam = each(1, 3000, 9999)
   side = max_side - 2 * seam
   cloth = Cloth { length: side, neck: each(1, side), hem: side, seam, cutting_line: 1 }

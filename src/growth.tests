@@ -29,7 +29,9 @@ test "veins are unbroken, stay in the blade and serve all of it" {
   expect_well_grown(each(Shape.all).outline(), each(8, 20))
 }
 
-test "they do so in any scribble" (corners: List<(i8, i8)>) {
+test "in any scribble, veins are unbroken, stay in the blade and serve all of it" (
+  corners: List<(i8, i8)>,
+) {
   expect_well_grown(scribble(corners) else return, 8)
 }
 
@@ -78,12 +80,12 @@ test "no vein leaps a slit, however coarse the lace is" (slit: Slit, coarseness:
   expect not strays(outline, grow(outline, 8 + Int(coarseness % 73)), leeway)
 }
 
-test "or leaves the blade of any other shape" {
+test "no vein leaves the blade of any sample shape" {
   outline = each(Shape.all).outline()
   expect not strays(outline, grow(outline, each(8, 80)), leeway)
 }
 
-test "or of any scribble" (corners: List<(i8, i8)>) {
+test "no vein leaves the blade of any scribble" (corners: List<(i8, i8)>) {
   outline = scribble(corners) else return
   expect not strays(outline, grow(outline, 20), leeway)
 }

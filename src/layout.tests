@@ -1,4 +1,4 @@
-// Compares layouts with a slow model, which follows the ticket's words a pixel at a time.
+// Compares layouts with a slow model, which follows NOTES.md's rules for a panel a pixel at a time.
 import ./shapes { Blot }
 
 type Spot = (Int, Int)
@@ -109,7 +109,7 @@ test "rows nest, so their pictures overlap" {
   ]
 }
 
-test "so do lopsided and hollow leaves, on cloth of any length" {
+test "lopsided and hollow leaves nest as in the model, on cloth of any length" {
   drawing = each(["#....", ".#...", "..#..", "...#."], ["..#..", ".#.#.", "#...#", "#...#"])
   _ = rows_of(drawing, length: each(4..20), neck: each(1, 12), hem: 13, gap: each(1, 2))
 }

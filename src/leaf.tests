@@ -175,11 +175,13 @@ test "a pinprick on the first point cuts off the whole blade, in any notch" (
   expect_one_joint(notch.outline(), 64 + Int(extra_pixels))
 }
 
-test "and in any scribble, even if its first point is deep inside it" (corners: List<(i8, i8)>) {
+test "a pinprick on the first point cuts off any scribble, even from deep inside it" (
+  corners: List<(i8, i8)>,
+) {
   expect_one_joint(scribble(corners) else return, 100)
 }
 
-test "and in a triangle whose stalk grazes a pixel beside the first point" {
+test "a pinprick on the first point cuts off a triangle whose stalk grazes a pixel beside it" {
   expect_one_joint(scribble([(-1, -2), (0, 0), (0, 1)]) else panic("it has an area"), 100)
 }
 

@@ -170,18 +170,21 @@ test "an unbitten leaf's rim is unbroken, at any size" {
   expect breaks_in_rim(Leaf(outline, growth.grow(outline, 20), [], each(64, 150, 400, 1000))) == 0
 }
 
-test "it's unbroken around any scribble" (corners: List<(i8, i8)>, extra_pixels: u8) {
+test "the rim is unbroken around any scribble" (corners: List<(i8, i8)>, extra_pixels: u8) {
   outline = scribble(corners) else return
   expect breaks_in_rim(Leaf(outline, growth.grow(outline, 8), [], 64 + 3 * Int(extra_pixels))) == 0
 }
 
-test "and in any notch, even a hairline that veins cross" (notch: Notch, extra_pixels: u8) {
+test "the rim is unbroken in any notch, even a hairline that veins cross" (
+  notch: Notch,
+  extra_pixels: u8,
+) {
   outline = notch.outline()
   veins = growth.grow(outline, 8, least: 200)
   expect breaks_in_rim(Leaf(outline, veins, [], 700 - 2 * Int(extra_pixels))) == 0
 }
 
-test "and around a thick rib that runs along the very edge of the smallest picture" {
+test "the rim is unbroken around a thick rib along the very edge of the smallest picture" {
   hook = Outline(svg_path.parse("M0 50 V0 H100 V100 H20 V20 H99.99 V0.01 H0.01 V50"))
   expect breaks_in_rim(Leaf(hook, growth.grow(hook, 8), [], 64)) == 0
 }

@@ -123,7 +123,7 @@ test "a leaf matches the model after any bites" (shape: Shape, nibbles: [Nibble;
   expect_as_modeled(shape, nibbles.map(nibble => nibble.bite()), [day])
 }
 
-test "and with bites out of order, two on one day, and on the first and last days of the year" {
+test "a leaf matches the model with bites unsorted, two on one day, and at the year's two ends" {
   bites: List<Bite> = [
     Bite(day_of(10, 2), point(0.4, 0.3), 0.05),
     Bite(365, point(0.3, 0.7), 0.04),

@@ -89,8 +89,8 @@ fn days_of_bites_that_show(spring: Leaf) -> List<Day> {
   })
 }
 
-// A slow model of the leaves' days. It builds each row outward from its middle, by the ticket's
-// words, and takes a day off a leaf for as long as it would revive or heal in any leaf of a
+// A slow model of the leaves' days. It builds each row outward from its middle, each pair `step`
+// days later, and takes a day off a leaf for as long as it would revive or heal in any leaf of a
 // lower row.
 fn model_days(spring: Leaf, layout: Layout, middles: [Day], step: Ripple) -> List<List<Day>> {
   var leaf = copy spring, stages = List<List<Stage>>()

@@ -22,7 +22,7 @@
 - Veins keep the thickness that they had in spring. They're in the same places at any `--size`.
 - Veins go around a slit in the outline, unless it's narrower than about 1/250 of the picture, when they may cross it.
 - Branches are spaced the same at any fineness.
-- The rim goes outside any vein that overhangs the blade. It's at least a pixel wide, except around the stalk.
+- The rim goes outside any vein that overhangs the blade. Except around the stalk, it's at least a pixel wide, or about four fifths of one where a vein lies on the very edge.
 
 ### The year
 - The calendar is a northern one, with no years. It can't be changed.

@@ -143,8 +143,10 @@ const rim_inks = Palette {
 // Counts the places where tissue or a vein touches the background, with no rim between them.
 fn breaks_in_rim(leaf: Leaf) -> Int {
   stalk_line = Segment { from: leaf.outline.foot, to: leaf.outline.base }
+  lines = Linework(leaf)
+  (picture, blade) = (painted(leaf, lines, rim_inks), leaf.grid.blade(leaf.outline))
   var sides = List<Int>()
-  for cell, color in painted(leaf, Linework(leaf), rim_inks) {
+  for cell, color in picture {
     // In pixels. The stalk's rim can be less than one, and a line's ink may be split between two.
     is_by_stalk = stalk_line.distance_to(leaf.grid.center(cell)) < 0.02 + 1 / leaf.grid.scale
     width = if is_by_stalk { min(0.0016 * leaf.grid.scale, 1) } else { 1 }
@@ -154,7 +156,15 @@ fn breaks_in_rim(leaf: Leaf) -> Int {
 
   var breaks = 0
   for cell in 0..sides.size - leaf.grid.width {
-    breaks += [1, leaf.grid.width].count(step => sides[cell] * sides[cell + step] < 0)
+    for next in [cell + 1, cell + leaf.grid.width] {
+      if sides[cell] * sides[next] >= 0 { continue }
+
+      // A vein's own rim isn't drawn on the blade, where the edge's may cover only 0.69 of a pixel.
+      // If the vein hides enough of that to leave under 0.45, the two pixels still have 0.79.
+      is_vein_on_edge = [cell, next].any(either => blade[either] and lines.veins[either] > 0)
+      ink = (F64(picture[cell].red()) + F64(picture[next].red())) / 255
+      if not (is_vein_on_edge and ink >= 0.79) { breaks += 1 }
+    }
   }
 
   breaks
@@ -173,6 +183,21 @@ test "an unbitten leaf's rim is unbroken, at any size" {
 test "the rim is unbroken around any scribble" (corners: List<(i8, i8)>, extra_pixels: u8) {
   outline = scribble(corners) else return
   expect breaks_in_rim(Leaf(outline, growth.grow(outline, 8), [], 64 + 3 * Int(extra_pixels))) == 0
+}
+
+test "the rim is thin but unbroken where a rib half covers a pixel that the edge only clips" {
+  path = """
+    M62,8 22,47 14,52 111,-14 5,12 -39,-45 66,5 7,-29 -21,-67 -48,-16 83,117 -72,-94 53,-10 -59,74
+    -106,105 35,35 87,-83 -17,114 -65,-12 29,-9 -4,122 9,116 -47,27 116,91 -2,-55 7,-10 58,-2
+    -28,-42 34,-4 25,34 40,-50 -48,86 -126,123 52,-126 8,-127 -52,120 -21,75 57,-109 57,-28
+    -25,-117 -70,66 -16,-121 -67,66 -75,17 9,9 -28,63 79,-103 68,-16 62,-108 -28,-98 -107,-31
+    """
+  outline = Outline(svg_path.parse(path))
+  leaf = Leaf(outline, growth.grow(outline, 8), [], 526)
+  expect breaks_in_rim(leaf) == 0
+
+  (picture, clipped) = (painted(leaf, Linework(leaf), rim_inks), 165 * leaf.grid.width + 266)
+  expect picture[clipped..clipped + 2].map(color => color.red()) == [113, 111]
 }
 
 test "the rim is unbroken in any notch, even a hairline that veins cross" (

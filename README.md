@@ -134,7 +134,7 @@ Some rules are proved, which means that the compiler has shown that they hold fo
 
 **The year only goes forward.**
 
-- No pixel goes back a stage, from gone, brown or turning, so dead tissue never revives.
+- The stages are green, turning, brown and gone. No pixel ever goes back to an earlier one, so dead tissue never revives.
 - Tissue that isn't cut off or eaten stays green until September, and all tissue is gone by December 21.
 - Of the tissue that isn't cut off, what's measured as farthest from the veins turns first and dies first. It falls first too, unless there's a bite after September 1.
 
@@ -147,7 +147,7 @@ Some rules are proved, which means that the compiler has shown that they hold fo
 
 **A panel keeps to its measures and its dates.**
 
-- No leaf crosses the stitching line, or comes nearer than `gap` to another.
+- No leaf is placed across the stitching line, or nearer than `gap` to another. Finding which pixels are the leaf's own is only tested.
 - No row is empty. From the neck to the hem, the rows run from your first date to your last, and never go back.
 - A row's middle leaf has the row's date, and its two outermost leaves share its latest date.
 - Each leaf has the date that the ripple calls for, unless it's held at the day before a loss that the row below hasn't reached. With no ripple, it has its row's date.
@@ -167,6 +167,6 @@ A few things are checked on every run instead: that no vein sprouts from partway
 
 ## Changing the program
 
-NOTES.md has the rules that must always hold, and the finer ones that this page leaves out. `stet prove --thorough` runs the proofs, and `stet test --thorough --scripts` runs the tests.
+NOTES.md has the rules that must always hold, and the finer ones that this page leaves out. `stet prove --thorough` runs the proofs, and `stet test --thorough --scripts` runs the tests. One proof guards the speed: a bite is tried on the veins only on its own day.
 
 The command starts in src/main.stet. From there, `design` reads the design, `growth` grows the veins, and `leaf` takes them through the year. `picture` paints a day's leaf from its `linework` and `wounds`. `panel` gets its leaves' places from `layout`, and their dates from `ripple` and `losses`.
